@@ -1,0 +1,43 @@
+// Square matrices, kept as lists of rows, and the loops over rows that the other modules share.
+
+import math
+
+pub type Rows = List<List<F64>>
+
+pub spec fn is_square(rows: [List<F64>], size: Int) -> Bool {
+  rows.size == size and every row in rows { row.size == size }
+}
+
+// Whether each entry has the same bits as its mirror image.
+pub spec fn is_symmetric(rows: [List<F64>]) -> Bool {
+  is_square(rows, rows.size) and every i in 0..rows.size {
+    every j in 0..rows.size { identical(rows[i][j], rows[j][i]) }
+  }
+}
+
+pub spec fn is_lower_triangular(rows: [List<F64>]) -> Bool {
+  is_square(rows, rows.size) and every i in 0..rows.size {
+    every j in i + 1..rows.size { rows[i][j] == 0.0 }
+  }
+}
+
+pub fn zeros(size: Size) -> Rows { List.filled(size, List.filled(size, 0.0)) }
+
+// Builds a matrix from `entry(row, column)`.
+pub fn build(size: Size, entry: fn(Int, Int) -> F64) -> Rows {
+  List.filled_by(size, i => List.filled_by(size, j => entry(i, j)))
+}
+
+// Returns L Lᵀ for a lower triangular L.
+pub simd fn times_transpose(lower: [List<F64>]) -> Rows {
+  var product = zeros(lower.size)
+  for i, row in lower {
+    for j in 0..=i {
+      entry = math.dot(row[..j + 1], lower[j][..j + 1])
+      product[i][j] = entry
+      product[j][i] = entry
+    }
+  }
+
+  product
+}

@@ -1,0 +1,45 @@
+// Plain versions of the rules, which share no code with the package.
+
+import corrgen { Correlation }
+import math
+
+pub type SmallSize = Int where 1 <= it <= 12
+
+// Expects rules 1 and 2 of NOTES.md. By default it allows far less error than the package promises.
+pub fn expect_valid(drawn: Correlation, tolerance: F64 = 1e-13) {
+  size = drawn.size()
+  expect drawn.matrix.size == size and drawn.factor.size == size
+  for i in 0..size {
+    expect drawn.matrix[i].size == size and drawn.factor[i].size == size
+    expect drawn.matrix[i][i] == 1.0
+    expect drawn.factor[i][i] >= 0.0
+    for j in 0..size {
+      entry = drawn.matrix[i][j]
+      expect entry.bits() == drawn.matrix[j][i].bits() and entry.abs() <= 1.0
+      expect j <= i or drawn.factor[i][j] == 0.0
+      expect math.exact_dot(drawn.factor[i], drawn.factor[j]).is_near(entry, tolerance)
+    }
+  }
+}
+
+pub fn mean(sample: [F64]) -> F64 { math.exact_sum(sample) / F64(sample.size) }
+
+// Expects a sample's mean to be within 4.5 standard errors of the true one.
+pub fn expect_mean(sample: [F64], expected: F64) {
+  center = mean(sample)
+  standard_error = (mean(sample.map(x => (x - center).powi(2))) / F64(sample.size)).sqrt()
+  expect center.is_near(expected, 4.5 * standard_error)
+}
+
+// A two-sample Kolmogorov-Smirnov test, at a level of about 1 in 10,000.
+pub fn expect_same_distribution(first: [F64], second: [F64]) {
+  require first.size == second.size
+
+  sorted = second.sorted()
+  var widest_gap = 0
+  for rank, x in first.sorted() {
+    widest_gap = max(widest_gap, (rank - sorted.partition_point(y => y < x)).abs())
+  }
+
+  expect F64(widest_gap) < 2.23 * (2.0 * F64(first.size)).sqrt()
+}
