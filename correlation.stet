@@ -1,5 +1,6 @@
 // The type of a valid correlation matrix. Only this module can make one.
 
+import ./conditioning { Conditioning }
 import ./numeric/matrix { Rows, is_lower_triangular, is_square, is_symmetric }
 
 // The most by which an entry of factor × factorᵀ may differ from the correlation that it stands
@@ -17,6 +18,14 @@ pub type Correlation { pub readonly matrix: Rows, pub readonly factor: Rows }
 
 // The number of variables.
 pub fn Correlation.size(self) -> Size { @matrix.size }
+
+// The eigenvalues, largest first. One that's too small to tell from rounding is given as 0.
+pub fn Correlation.eigenvalues(self) -> List<F64> { conditioning.spectrum(@matrix) }
+
+// Works out how close the matrix is to degenerate. It finds the eigenvalues anew on each call.
+pub fn Correlation.conditioning(self) -> Conditioning {
+  conditioning.summarize(@eigenvalues(), @factor)
+}
 
 // Makes the matrix of a lower triangular factor whose rows have length 1.
 internal fn from_factor(lower: [List<F64>]) -> Correlation {

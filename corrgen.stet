@@ -7,11 +7,13 @@
 pub module
 
 import random { Rng }
+import ./conditioning
 import ./correlation
 import ./numeric/matrix
 import ./numeric/variates
 import ./problem
 
+pub type Conditioning = conditioning.Conditioning
 pub type Correlation = correlation.Correlation
 pub type Problem = problem.Problem
 

@@ -41,3 +41,18 @@ pub simd fn times_transpose(lower: [List<F64>]) -> Rows {
 
   product
 }
+
+// Adds `weight` times `other` to `row`.
+pub inline fn add_scaled(edit row: [F64], weight: F64, other: [F64]) {
+  require other.size == row.size
+
+  for k in 0..row.size { row[k] += weight * other[k] }
+}
+
+// The Euclidean length, even of a row whose squares would overflow or underflow.
+pub fn length(row: [F64]) -> F64 {
+  var largest = 0.0
+  for x in row { largest = max(largest, x.abs()) }
+  if largest == 0.0 { return 0.0 }
+  largest * math.sum_of(row, x => (x / largest) * (x / largest)).sqrt()
+}

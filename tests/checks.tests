@@ -43,3 +43,27 @@ pub fn expect_same_distribution(first: [F64], second: [F64]) {
 
   expect F64(widest_gap) < 2.23 * (2.0 * F64(first.size)).sqrt()
 }
+
+// Counts the eigenvalues below `bound` by Sylvester's law of inertia: it's the number of negative
+// pivots in the elimination of matrix - bound × I.
+pub fn count_eigenvalues_below(matrix: [List<F64>], bound: F64) -> Int {
+  var rows = copy matrix, count = 0
+  for k in 0..rows.size {
+    pivot = rows[k][k] - bound
+    if pivot < 0.0 { count += 1 }
+    for i in k + 1..rows.size {
+      ratio = rows[i][k] / pivot
+      for j in k + 1..rows.size { rows[i][j] -= ratio * rows[k][j] }
+    }
+  }
+
+  count
+}
+
+pub fn expect_eigenvalues(matrix: [List<F64>], expected: [F64], tolerance: F64) {
+  expect expected.size == matrix.size
+  for rank, value in expected.sorted() {
+    expect count_eigenvalues_below(matrix, value - tolerance) <= rank
+    expect count_eigenvalues_below(matrix, value + tolerance) > rank
+  }
+}

@@ -1,0 +1,45 @@
+// How close a matrix is to degenerate.
+
+import ./numeric/eigen
+
+// A matrix counts as singular if its rank is less than its size. Then its smallest eigenvalue is 0,
+// its condition number is infinite and its log determinant is minus infinity.
+pub data Conditioning {
+  largest_eigenvalue: F64,
+  smallest_eigenvalue: F64,
+  // The largest eigenvalue divided by the smallest.
+  condition_number: F64,
+  // The natural logarithm, since the determinant of a large matrix underflows.
+  log_determinant: F64,
+  // The number of eigenvalues that can be told from 0.
+  rank: Int,
+}
+
+pub Conditioning is Shown {
+  fn text(self) -> Text {
+    "rank {@rank}, eigenvalues from {@smallest_eigenvalue} to {@largest_eigenvalue}, "
+      + "condition number {@condition_number}, log determinant {@log_determinant}"
+  }
+}
+
+// The eigenvalues of a positive semidefinite matrix, largest first, with those that are lost in
+// rounding as 0.
+internal fn spectrum(take rows: List<List<F64>>) -> List<F64> {
+  values = eigen.values(rows)
+  noise = eigen.noise_floor(values.size, values[0])
+  values.map(value => if value > noise { value } else { 0.0 })
+}
+
+// Summarizes a matrix from its spectrum and its triangular factor.
+internal fn summarize(eigenvalues: [F64], factor: [List<F64>]) -> Conditioning {
+  (largest, smallest) = (eigenvalues[0], eigenvalues[eigenvalues.size - 1])
+  var log_determinant = if smallest > 0.0 { 0.0 } else { -F64.infinity() }
+  for i, row in factor { log_determinant += 2.0 * row[i].ln() }
+  Conditioning {
+    largest_eigenvalue: largest,
+    smallest_eigenvalue: smallest,
+    condition_number: largest / smallest,
+    log_determinant,
+    rank: eigenvalues.count(value => value > 0.0),
+  }
+}

@@ -1,0 +1,96 @@
+// The eigenvalues of a symmetric matrix, by reduction to tridiagonal form and implicit QR steps
+// (Golub and Van Loan, Matrix Computations, section 8.3).
+//
+// Callers scale a matrix so that its largest entry is far from overflow and underflow.
+
+import math
+import ./matrix { Rows }
+import ./reflection { Reflection }
+
+// `coupling[k]` is the entry between `diagonal[k]` and `diagonal[k + 1]`.
+type Tridiagonal { diagonal: List<F64>, coupling: List<F64> }
+
+// Returns the eigenvalues, largest first.
+pub fn values(take symmetric: Rows) -> List<F64> {
+  var band = tridiagonalize(symmetric)
+  band.diagonalize()
+  band.diagonal.sorted_by(value => -value)
+}
+
+// How far rounding may have moved a computed eigenvalue, so that one below this may really be 0.
+pub fn noise_floor(size: Int, largest: F64) -> F64 {
+  8.0 * F64(size).sqrt() * F64.epsilon() * largest
+}
+
+fn tridiagonalize(take rows: Rows) -> Tridiagonal {
+  var coupling = List<F64>()
+  for k in 1..rows.size {
+    (mirror, landing) = reflection.onto_first_axis(rows[k - 1][k..])
+    coupling.push(landing)
+    reflect_both_sides(edit rows[k..], mirror)
+  }
+
+  Tridiagonal { diagonal: List.filled_by(rows.size, k => rows[k][k]), coupling }
+}
+
+// Replaces the square block A at the right of these rows with H A H, where H is the reflection.
+// Only its upper triangle is read or kept up to date.
+simd fn reflect_both_sides(edit rows: [List<F64>], mirror: Reflection) {
+  normal = mirror.normal
+  var image = List.filled(normal.size, 0.0)
+  for i, row in rows {
+    upper = row.last_items(normal.size - i)
+    image[i] += math.dot(upper, normal[i..])
+    matrix.add_scaled(edit image[i + 1..], normal[i], upper[1..])
+  }
+
+  for edit x in image { x *= mirror.weight }
+  overlap = math.dot(image, normal)
+  matrix.add_scaled(edit image, -0.5 * mirror.weight * overlap, normal)
+  for i in 0..rows.size {
+    start = rows[i].size - normal.size + i
+    matrix.add_scaled(edit rows[i][start..], -normal[i], image[i..])
+    matrix.add_scaled(edit rows[i][start..], -image[i], normal[i..])
+  }
+}
+
+fn Tridiagonal.diagonalize(edit self) {
+  negligible = F64.epsilon() * ((@diagonal + @coupling).map(x => x.abs()).max() else return)
+
+  // An eigenvalue takes about two steps. As in LAPACK, an average of 30 means that there's a bug.
+  var last = @diagonal.size - 1
+  for _ in 0..30 * @diagonal.size {
+    while last > 0 and @coupling[last - 1].abs() <= negligible { last -= 1 }
+    if last == 0 { return }
+    var first = last - 1
+    while first > 0 and @coupling[first - 1].abs() > negligible { first -= 1 }
+    @step(first, last)
+  }
+
+  panic("the eigenvalues didn't converge")
+}
+
+// One QR step with Wilkinson's shift, on the block from `first` to `last`.
+fn Tridiagonal.step(edit self, first: Int, last: Int) {
+  half_gap = (@diagonal[last - 1] - @diagonal[last]) / 2.0
+  corner = @coupling[last - 1]
+  shift = @diagonal[last] - corner * corner / (half_gap + half_gap.hypot(corner).copysign(half_gap))
+
+  // Each rotation clears the bulge that the one before it left outside the band.
+  var pivot = @diagonal[first] - shift, bulge = @coupling[first]
+  for k in first..last {
+    radius = pivot.hypot(bulge)
+    (cos, sin) = if radius == 0.0 { (1.0, 0.0) } else { (pivot / radius, bulge / radius) }
+    if k > first { @coupling[k - 1] = radius }
+
+    mixed = sin * (@diagonal[k + 1] - @diagonal[k]) + 2.0 * cos * @coupling[k]
+    @diagonal[k] += sin * mixed
+    @diagonal[k + 1] -= sin * mixed
+    @coupling[k] = cos * mixed - @coupling[k]
+    pivot = @coupling[k]
+    if k + 1 < last {
+      bulge = sin * @coupling[k + 1]
+      @coupling[k + 1] *= cos
+    }
+  }
+}

@@ -1,0 +1,25 @@
+// Householder reflections, from which the package builds its orthogonal transformations.
+
+import math
+import ./matrix
+
+// Maps x to x - weight (x · normal) normal. It acts on the last `normal.size` entries of a row.
+pub data Reflection { normal: List<F64>, weight: F64 }
+
+// Returns the reflection that maps `vector` onto its first axis, and the coordinate where it lands.
+pub fn onto_first_axis(vector: [F64]) -> (Reflection, F64) {
+  require vector.size > 0
+
+  length = matrix.length(vector)
+  if length == 0.0 {
+    return (Reflection { normal: copy vector, weight: 0.0 }, 0.0)
+  }
+
+  // Landing on the side opposite to the first entry avoids cancellation. The weight is measured
+  // from the normal as it was rounded, so that a subnormal vector still gives a true reflection.
+  side = (1.0).copysign(vector[0])
+  var normal = vector.map(x => x / length)
+  normal[0] += side
+  weight = 2.0 / math.dot(normal, normal)
+  (Reflection { normal, weight }, -side * length)
+}
