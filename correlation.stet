@@ -2,6 +2,8 @@
 
 import ./conditioning { Conditioning }
 import ./numeric/matrix { Rows, is_lower_triangular, is_square, is_symmetric }
+import ./problem { Problem }
+import ./reference
 
 // The most by which an entry of factor × factorᵀ may differ from the correlation that it stands
 // for.
@@ -27,32 +29,51 @@ pub fn Correlation.conditioning(self) -> Conditioning {
   conditioning.summarize(@eigenvalues(), @factor)
 }
 
+// Checks a matrix of your own, to use it as a reference or to get its factor and conditioning.
+// Errors within `input_tolerance` are removed, by keeping the entries below the diagonal.
+pub fn Correlation.of(rows: [List<F64>]) -> Correlation fails Problem {
+  claim if succeeds { result.size() == rows.size }
+
+  reference.check_square_and_finite(rows)
+  reference.check_entries(rows)
+  entries = exact_entries(rows)
+  factor = lower_triangle(reference.factorize(entries), rows.size)
+  check_factor(entries, matrix.times_transpose(factor))
+  Correlation { matrix: entries, factor }
+}
+
 // Makes the matrix of a lower triangular factor whose rows have length 1.
 internal fn from_factor(lower: [List<F64>]) -> Correlation {
   claim result.size() == lower.size
 
-  size = lower.size
-  factor = matrix.build(size, (i, j) => if j <= i { lower[i][j] } else { 0.0 })
+  factor = lower_triangle(lower, lower.size)
   product = matrix.times_transpose(factor)
-  entries = matrix.build(size, (i, j) => exact_entry(product, i, j))
-  if not is_within_tolerance(entries, product) { panic("a factor doesn't reproduce its matrix") }
+  entries = exact_entries(product)
+  check_factor(entries, product)
   Correlation { matrix: entries, factor }
 }
 
-// Removes the rounding errors that would break symmetry, the unit diagonal or the range.
-fn exact_entry(rows: [List<F64>], i: Int, j: Int) -> F64 {
-  if i == j { return 1.0 }
-  entry = rows[max(i, j)][min(i, j)]
-  if entry.is_nan() { panic("a correlation isn't a number") }
-  entry.clamp(-1.0, 1.0)
+fn lower_triangle(rows: [List<F64>], size: Size) -> Rows {
+  matrix.build(size, (i, j) => if j <= i { rows[i][j] } else { 0.0 })
 }
 
-fn is_within_tolerance(entries: [List<F64>], product: [List<F64>]) -> Bool {
+// Removes the rounding errors that would break symmetry, the unit diagonal or the range.
+fn exact_entries(rows: [List<F64>]) -> Rows {
+  matrix.build(rows.size, (i, j) => {
+    if i == j { return 1.0 }
+    entry = rows[max(i, j)][min(i, j)]
+    if entry.is_nan() { panic("a correlation isn't a number") }
+    entry.clamp(-1.0, 1.0)
+  })
+}
+
+// No input should fail this. It's here so that a numerical bug can't return a wrong factor.
+fn check_factor(entries: [List<F64>], product: [List<F64>]) {
   for i, row in entries {
     for j, entry in row {
-      if not entry.is_near(product[i][j], factor_tolerance) { return false }
+      if not entry.is_near(product[i][j], factor_tolerance) {
+        panic("a factor doesn't reproduce its matrix")
+      }
     }
   }
-
-  true
 }

@@ -12,6 +12,7 @@ import ./correlation
 import ./numeric/matrix
 import ./numeric/variates
 import ./problem
+import ./reference
 
 pub type Conditioning = conditioning.Conditioning
 pub type Correlation = correlation.Correlation
@@ -20,6 +21,9 @@ pub type Problem = problem.Problem
 // The most by which an entry of factor × factorᵀ may differ from the correlation that it stands
 // for.
 pub const factor_tolerance = correlation.factor_tolerance
+
+// How far input may be from valid, on the scale of a correlation, and still count as rounding.
+pub const input_tolerance = reference.input_tolerance
 
 // Draws a matrix so that every valid one of this size is equally likely.
 pub fn draw_even(edit rng: Rng, size: Int) -> Correlation fails Problem {

@@ -1,11 +1,29 @@
 // Why a request was refused. Positions count from 0.
-pub type Problem = bad_size(Int) | bad_concentration(F64)
+pub type Problem =
+  | bad_size(Int)
+  | bad_concentration(F64)
+  // This row's length isn't the number of rows.
+  | not_square(Int)
+  // Where a case has two numbers, they are an entry's row and column.
+  | not_finite(Int, Int)
+  | not_symmetric(Int, Int)
+  | diagonal_not_one(Int)
+  | correlation_out_of_range(Int, Int)
+  // No data could have all of these correlations at once. This is their smallest eigenvalue.
+  | not_positive_semidefinite(F64)
 
 pub Problem is Shown {
   fn text(self) -> Text {
     match self {
       :bad_size(size) => "can't make a matrix or a block of {size} variables"
       :bad_concentration(value) => "the concentration is {value}, but must be positive and finite"
+      :not_square(i) => "the matrix isn't square: row {i} has the wrong length"
+      :not_finite(i, j) => "entry [{i}][{j}] isn't a finite number"
+      :not_symmetric(i, j) => "entry [{i}][{j}] differs from entry [{j}][{i}]"
+      :diagonal_not_one(i) => "entry [{i}][{i}] is on the diagonal, but isn't 1"
+      :correlation_out_of_range(i, j) => "entry [{i}][{j}] gives a correlation outside -1 to 1"
+      :not_positive_semidefinite(smallest) =>
+        "no data could have these correlations: they have an eigenvalue of {smallest}"
     }
   }
 }

@@ -12,9 +12,17 @@ type Tridiagonal { diagonal: List<F64>, coupling: List<F64> }
 
 // Returns the eigenvalues, largest first.
 pub fn values(take symmetric: Rows) -> List<F64> {
-  var band = tridiagonalize(symmetric)
-  band.diagonalize()
+  var band = tridiagonalize(symmetric).0
+  band.diagonalize((_, _, _) => {})
   band.diagonal.sorted_by(value => -value)
+}
+
+// Returns the eigenvalues in no particular order, and a row for each that holds its eigenvector.
+pub fn decompose(take symmetric: Rows) -> (List<F64>, Rows) {
+  (reduced, mirrors) = tridiagonalize(symmetric)
+  var band = reduced, vectors = reflection.product(band.diagonal.size, mirrors)
+  band.diagonalize((k, cos, sin) => matrix.rotate(edit vectors[k], edit vectors[k + 1], cos, sin))
+  (band.diagonal, vectors)
 }
 
 // How far rounding may have moved a computed eigenvalue, so that one below this may really be 0.
@@ -22,15 +30,16 @@ pub fn noise_floor(size: Int, largest: F64) -> F64 {
   8.0 * F64(size).sqrt() * F64.epsilon() * largest
 }
 
-fn tridiagonalize(take rows: Rows) -> Tridiagonal {
-  var coupling = List<F64>()
+fn tridiagonalize(take rows: Rows) -> (Tridiagonal, List<Reflection>) {
+  var coupling = List<F64>(), mirrors = List<Reflection>()
   for k in 1..rows.size {
     (mirror, landing) = reflection.onto_first_axis(rows[k - 1][k..])
     coupling.push(landing)
     reflect_both_sides(edit rows[k..], mirror)
+    mirrors.push(mirror)
   }
 
-  Tridiagonal { diagonal: List.filled_by(rows.size, k => rows[k][k]), coupling }
+  (Tridiagonal { diagonal: List.filled_by(rows.size, k => rows[k][k]), coupling }, mirrors)
 }
 
 // Replaces the square block A at the right of these rows with H A H, where H is the reflection.
@@ -54,7 +63,8 @@ simd fn reflect_both_sides(edit rows: [List<F64>], mirror: Reflection) {
   }
 }
 
-fn Tridiagonal.diagonalize(edit self) {
+// Calls `on_rotation(k, cos, sin)` each time that it rotates axes k and k + 1.
+fn Tridiagonal.diagonalize(edit self, on_rotation: fn(Int, F64, F64)) {
   negligible = F64.epsilon() * ((@diagonal + @coupling).map(x => x.abs()).max() else return)
 
   // An eigenvalue takes about two steps. As in LAPACK, an average of 30 means that there's a bug.
@@ -64,14 +74,14 @@ fn Tridiagonal.diagonalize(edit self) {
     if last == 0 { return }
     var first = last - 1
     while first > 0 and @coupling[first - 1].abs() > negligible { first -= 1 }
-    @step(first, last)
+    @step(first, last, on_rotation)
   }
 
   panic("the eigenvalues didn't converge")
 }
 
 // One QR step with Wilkinson's shift, on the block from `first` to `last`.
-fn Tridiagonal.step(edit self, first: Int, last: Int) {
+fn Tridiagonal.step(edit self, first: Int, last: Int, on_rotation: fn(Int, F64, F64)) {
   half_gap = (@diagonal[last - 1] - @diagonal[last]) / 2.0
   corner = @coupling[last - 1]
   shift = @diagonal[last] - corner * corner / (half_gap + half_gap.hypot(corner).copysign(half_gap))
@@ -82,6 +92,7 @@ fn Tridiagonal.step(edit self, first: Int, last: Int) {
     radius = pivot.hypot(bulge)
     (cos, sin) = if radius == 0.0 { (1.0, 0.0) } else { (pivot / radius, bulge / radius) }
     if k > first { @coupling[k - 1] = radius }
+    on_rotation(k, cos, sin)
 
     mixed = sin * (@diagonal[k + 1] - @diagonal[k]) + 2.0 * cos * @coupling[k]
     @diagonal[k] += sin * mixed

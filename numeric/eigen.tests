@@ -1,4 +1,5 @@
 import math { pi }
+import random
 
 expect values([[3.0]]) == [3.0]
 expect values(matrix.zeros(3)) == [0.0, 0.0, 0.0]
@@ -18,4 +19,20 @@ test "a matrix of ones has one eigenvalue, and the rest are noise" {
   noise = noise_floor(size, F64(size))
   expect found[0].is_near(F64(size), noise)
   expect found[1..].all(value => value.abs() <= noise)
+}
+
+test "the eigenvectors are orthonormal, and each has its eigenvalue" (seed: Int) {
+  var rng = random.new(seed)
+  size = rng.between(1, 9)
+
+  // Small integers give many repeated eigenvalues, and zeros in the band.
+  entries = matrix.build(size, (_, _) => F64(rng.between(-1, 1)))
+  rows = matrix.build(size, (i, j) => entries[min(i, j)][max(i, j)])
+  (found, vectors) = decompose(rows)
+  for k, vector in vectors {
+    for i in 0..size {
+      expect math.exact_dot(vector, vectors[i]).is_near(if i == k { 1.0 } else { 0.0 }, 1e-13)
+      expect math.exact_dot(rows[i], vector).is_near(found[k] * vector[i], 1e-13)
+    }
+  }
 }

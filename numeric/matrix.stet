@@ -56,3 +56,12 @@ pub fn length(row: [F64]) -> F64 {
   if largest == 0.0 { return 0.0 }
   largest * math.sum_of(row, x => (x / largest) * (x / largest)).sqrt()
 }
+
+// Rotates two rows in their plane, so that the first becomes cos × first + sin × second.
+pub simd fn rotate(edit first: [F64], edit second: [F64], cos: F64, sin: F64) {
+  require first.size == second.size
+
+  for k in 0..first.size {
+    (first[k], second[k]) = (cos * first[k] + sin * second[k], cos * second[k] - sin * first[k])
+  }
+}

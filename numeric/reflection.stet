@@ -1,7 +1,7 @@
 // Householder reflections, from which the package builds its orthogonal transformations.
 
 import math
-import ./matrix
+import ./matrix { Rows }
 
 // Maps x to x - weight (x · normal) normal. It acts on the last `normal.size` entries of a row.
 pub data Reflection { normal: List<F64>, weight: F64 }
@@ -22,4 +22,21 @@ pub fn onto_first_axis(vector: [F64]) -> (Reflection, F64) {
   normal[0] += side
   weight = 2.0 / math.dot(normal, normal)
   (Reflection { normal, weight }, -side * length)
+}
+
+pub simd fn Reflection.apply(self, edit row: [F64]) {
+  start = row.size - @normal.size
+  overlap = math.dot(row[start..], @normal)
+  matrix.add_scaled(edit row[start..], -@weight * overlap, @normal)
+}
+
+// Returns the orthogonal matrix … H₂ H₁ H₀, for reflections that are listed longest first.
+pub fn product(size: Size, mirrors: [Reflection]) -> Rows {
+  var rows = matrix.build(size, (i, j) => if i == j { 1.0 } else { 0.0 })
+  for mirror in reverse mirrors {
+    // The rows above these are still zero wherever this reflection acts.
+    for edit row in rows[size - mirror.normal.size..] { mirror.apply(edit row) }
+  }
+
+  rows
 }

@@ -67,3 +67,8 @@ pub fn expect_eigenvalues(matrix: [List<F64>], expected: [F64], tolerance: F64) 
     expect count_eigenvalues_below(matrix, value + tolerance) > rank
   }
 }
+
+// The matrix in which every pair of variables has the same correlation.
+pub fn equicorrelated(size: Size, level: F64) -> List<List<F64>> {
+  List.filled_by(size, i => List.filled_by(size, j => if i == j { 1.0 } else { level }))
+}

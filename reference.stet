@@ -1,0 +1,50 @@
+// Checks a matrix that a caller gives, and finds its factor.
+
+import ./numeric/eigen
+import ./numeric/matrix { Rows, is_square }
+import ./numeric/triangular
+import ./problem { Problem }
+
+// How far input may be from valid, on the scale of a correlation. Other programs' matrices are
+// seldom exactly symmetric, and the zero eigenvalues of a singular one come out slightly negative.
+pub const input_tolerance = 1e-10
+
+internal fn check_square_and_finite(rows: [List<F64>]) fails Problem {
+  claim succeeds
+    == (rows.size > 0 and is_square(rows, rows.size) and every row in rows {
+      every entry in row { entry.is_finite() }
+    })
+
+  if rows.is_empty() { fail :bad_size(0) }
+  for i, row in rows {
+    if row.size != rows.size { fail :not_square(i) }
+    if row.find_where(entry => not entry.is_finite()) is some(j) { fail :not_finite(i, j) }
+  }
+}
+
+// Checks all that a square matrix needs to be a correlation matrix, apart from its eigenvalues.
+internal fn check_entries(rows: [List<F64>]) fails Problem {
+  for i, row in rows {
+    if not row[i].is_near(1.0, input_tolerance) { fail :diagonal_not_one(i) }
+    for j in 0..i {
+      if not row[j].is_near(rows[j][i], input_tolerance) { fail :not_symmetric(i, j) }
+      if not (row[j].abs() <= 1.0 + input_tolerance) { fail :correlation_out_of_range(i, j) }
+    }
+  }
+}
+
+// Returns the triangular factor of a symmetric matrix with a unit diagonal, if it has one.
+internal fn factorize(entries: [List<F64>]) -> Rows fails Problem {
+  if triangular.cholesky(entries, input_tolerance) is some(lower) { return lower }
+
+  // The matrix is invalid, singular or nearly so, and only its eigenvalues can tell which.
+  (values, vectors) = eigen.decompose(entries)
+  smallest = values.min() else panic("a reference isn't empty")
+  if smallest < -input_tolerance { fail :not_positive_semidefinite(smallest) }
+
+  // Noise is dropped, so that draws around a singular reference are singular in the same way.
+  largest = values.max() else panic("a reference isn't empty")
+  noise = min(eigen.noise_floor(values.size, largest), input_tolerance)
+  roots = values.map(value => if value > noise { value.sqrt() } else { 0.0 })
+  triangular.from_square(matrix.build(entries.size, (i, k) => vectors[k][i] * roots[k]))
+}
