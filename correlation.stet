@@ -42,15 +42,25 @@ pub fn Correlation.of(rows: [List<F64>]) -> Correlation fails Problem {
   Correlation { matrix: entries, factor }
 }
 
-// Makes the matrix of a lower triangular factor whose rows have length 1.
+// Makes the correlations of lower × lowerᵀ, for a lower triangular matrix.
 internal fn from_factor(lower: [List<F64>]) -> Correlation {
   claim result.size() == lower.size
 
-  factor = lower_triangle(lower, lower.size)
+  factor = lower_triangle(List.filled_by(lower.size, i => unit_row(lower[i], i)), lower.size)
   product = matrix.times_transpose(factor)
   entries = exact_entries(product)
   check_factor(entries, product)
   Correlation { matrix: entries, factor }
+}
+
+// A row of zeros is a variable that doesn't vary, so any direction will do for it.
+fn unit_row(row: [F64], diagonal: Int) -> List<F64> {
+  length = matrix.length(row)
+  if length == 0.0 {
+    return List.filled_by(row.size, j => if j == diagonal { 1.0 } else { 0.0 })
+  }
+
+  row.map(x => x / length)
 }
 
 fn lower_triangle(rows: [List<F64>], size: Size) -> Rows {

@@ -9,7 +9,7 @@ pub module
 import random { Rng }
 import ./conditioning
 import ./correlation
-import ./numeric/matrix
+import ./numeric/matrix { Rows }
 import ./numeric/variates
 import ./problem
 import ./reference
@@ -57,6 +57,23 @@ pub fn draw_lkj(edit rng: Rng, size: Int, concentration: F64) -> Correlation fai
   }
 
   correlation.from_factor(factor)
+}
+
+// Draws the correlations that you'd estimate from `degrees + 1` observations of normal data whose
+// true correlations are `center`, which is a Wishart draw scaled to a unit diagonal. A
+// correlation r moves by about (1 - r²) / √degrees. With fewer degrees than variables, the result
+// is singular.
+pub fn draw_near(edit rng: Rng, center: Correlation, degrees: Int) -> Correlation fails Problem {
+  claim fails == (degrees < 1)
+  claim if fails { identical(rng, old rng) } else { result.size() == center.size() }
+
+  correlation.from_factor(sample_factor(edit rng, center, degrees))
+}
+
+// Draws the triangular factor of a Wishart matrix whose mean is `center`.
+fn sample_factor(edit rng: Rng, center: Correlation, degrees: Int) -> Rows {
+  if degrees < 1 { fail Problem.bad_degrees(degrees) }
+  matrix.times_lower(center.factor, variates.wishart_factor(edit rng, center.size(), degrees))
 }
 
 fn checked_size(size: Int) -> Size {

@@ -2,6 +2,7 @@
 pub type Problem =
   | bad_size(Int)
   | bad_concentration(F64)
+  | bad_degrees(Int)
   // This row's length isn't the number of rows.
   | not_square(Int)
   // Where a case has two numbers, they are an entry's row and column.
@@ -17,6 +18,7 @@ pub Problem is Shown {
     match self {
       :bad_size(size) => "can't make a matrix or a block of {size} variables"
       :bad_concentration(value) => "the concentration is {value}, but must be positive and finite"
+      :bad_degrees(degrees) => "the degrees of freedom are {degrees}, but must be at least 1"
       :not_square(i) => "the matrix isn't square: row {i} has the wrong length"
       :not_finite(i, j) => "entry [{i}][{j}] isn't a finite number"
       :not_symmetric(i, j) => "entry [{i}][{j}] differs from entry [{j}][{i}]"

@@ -65,3 +65,15 @@ pub simd fn rotate(edit first: [F64], edit second: [F64], cos: F64, sin: F64) {
     (first[k], second[k]) = (cos * first[k] + sin * second[k], cos * second[k] - sin * first[k])
   }
 }
+
+// Returns the product of two lower triangular matrices.
+pub simd fn times_lower(left: [List<F64>], right: [List<F64>]) -> Rows {
+  var product = zeros(left.size)
+  for i, row in left {
+    for k in 0..=i {
+      add_scaled(edit product[i][..k + 1], row[k], right[k][..k + 1])
+    }
+  }
+
+  product
+}

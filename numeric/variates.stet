@@ -1,6 +1,7 @@
 // The distributions that the draws need and `random` doesn't have.
 
 import random { Rng }
+import ./matrix { Rows }
 
 // Draws from the gamma distribution with scale 1, by the method of Marsaglia and Tsang (2000).
 // For a tiny shape, the result may underflow to 0.
@@ -37,4 +38,21 @@ pub fn partial_correlation(edit rng: Rng, shape: F64) -> (F64, F64) {
     length = (along * along + across_squared).sqrt()
     if length > 0.0 { return (along / length, across_squared.sqrt() / length) }
   }
+}
+
+// Draws the triangular factor of a Wishart matrix whose mean is the identity, by Bartlett's
+// decomposition. With fewer degrees of freedom than variables, its last columns are zero.
+pub fn wishart_factor(edit rng: Rng, size: Size, degrees: Int) -> Rows {
+  require degrees >= 1
+
+  scale = 1.0 / F64(degrees).sqrt()
+  var lower = matrix.zeros(size)
+  for i, edit row in lower {
+    for j in 0..min(i, degrees) { row[j] = scale * rng.normal() }
+    if i < degrees {
+      row[i] = scale * (2.0 * gamma(edit rng, F64(degrees - i) / 2.0)).sqrt()
+    }
+  }
+
+  lower
 }

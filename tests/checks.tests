@@ -2,6 +2,7 @@
 
 import corrgen { Correlation }
 import math
+import random { Rng }
 
 pub type SmallSize = Int where 1 <= it <= 12
 
@@ -71,4 +72,16 @@ pub fn expect_eigenvalues(matrix: [List<F64>], expected: [F64], tolerance: F64) 
 // The matrix in which every pair of variables has the same correlation.
 pub fn equicorrelated(size: Size, level: F64) -> List<List<F64>> {
   List.filled_by(size, i => List.filled_by(size, j => if i == j { 1.0 } else { level }))
+}
+
+// The covariances of `count` observations of normal data, whose mean is known to be 0.
+pub fn simulate_covariances(edit rng: Rng, factor: [List<F64>], count: Size) -> List<List<F64>> {
+  observations = List.filled_by(count, _ => {
+    shocks = List.filled_by(factor.size, _ => rng.normal())
+    factor.map(row => math.dot(row, shocks))
+  })
+
+  List.filled_by(factor.size, i => {
+    List.filled_by(factor.size, j => observations.sum(x => x[i] * x[j]) / F64(count))
+  })
 }
