@@ -10,9 +10,11 @@ import random { Rng }
 import ./conditioning
 import ./correlation
 import ./numeric/matrix { Rows }
+import ./numeric/triangular
 import ./numeric/variates
 import ./problem
 import ./reference
+import ./spectrum
 
 pub type Conditioning = conditioning.Conditioning
 pub type Correlation = correlation.Correlation
@@ -68,6 +70,28 @@ pub fn draw_near(edit rng: Rng, center: Correlation, degrees: Int) -> Correlatio
   claim if fails { identical(rng, old rng) } else { result.size() == center.size() }
 
   correlation.from_factor(sample_factor(edit rng, center, degrees))
+}
+
+// Draws a matrix that has these eigenvalues, which may be in any order. None may be negative, and
+// they must add up to their number, as those of every correlation matrix do.
+pub fn draw_with_eigenvalues(edit rng: Rng, eigenvalues: [F64]) -> Correlation fails Problem {
+  claim succeeds
+    == (eigenvalues.size > 0
+      and eigenvalues.all(value => value >= 0.0 and value.is_finite())
+      and (eigenvalues.sum() / F64(eigenvalues.size)).is_near(1.0, 1e-10))
+  claim if fails { identical(rng, old rng) } else { result.size() == eigenvalues.size }
+
+  spectrum.check_eigenvalues(eigenvalues)
+  total = eigenvalues.sum()
+  mean = total / F64(eigenvalues.size)
+  if not mean.is_near(1.0, input_tolerance) { fail Problem.wrong_total(total, eigenvalues.size) }
+
+  var rows = spectrum.random_root(edit rng, eigenvalues.map(value => value / mean))
+  spectrum.equalize_lengths(edit rows)
+
+  // The rotations treat early rows differently from late ones, which the caller shouldn't see.
+  rng.shuffle(edit rows)
+  correlation.from_factor(triangular.from_square(rows))
 }
 
 // Draws the triangular factor of a Wishart matrix whose mean is `center`.

@@ -12,6 +12,10 @@ pub type Problem =
   | correlation_out_of_range(Int, Int)
   // No data could have all of these correlations at once. This is their smallest eigenvalue.
   | not_positive_semidefinite(F64)
+  | negative_eigenvalue(Int)
+  | eigenvalue_not_finite(Int)
+  // What the eigenvalues add up to, and what they should.
+  | wrong_total(F64, Int)
 
 pub Problem is Shown {
   fn text(self) -> Text {
@@ -26,6 +30,9 @@ pub Problem is Shown {
       :correlation_out_of_range(i, j) => "entry [{i}][{j}] gives a correlation outside -1 to 1"
       :not_positive_semidefinite(smallest) =>
         "no data could have these correlations: they have an eigenvalue of {smallest}"
+      :negative_eigenvalue(i) => "eigenvalue [{i}] is negative"
+      :eigenvalue_not_finite(i) => "eigenvalue [{i}] isn't a finite number"
+      :wrong_total(total, size) => "the eigenvalues add up to {total}, but must add up to {size}"
     }
   }
 }
