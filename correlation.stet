@@ -35,9 +35,15 @@ pub fn Correlation.of(rows: [List<F64>]) -> Correlation fails Problem {
   claim if succeeds { result.size() == rows.size }
 
   reference.check_square_and_finite(rows)
-  reference.check_entries(rows)
+  reference.check_diagonal(rows)
+  reference.check_pairs(rows)
+  from_entries_and_factor(rows, reference.factorize(exact_entries(rows)))
+}
+
+// Pairs a matrix with the lower triangular factor that was found for it.
+internal fn from_entries_and_factor(rows: [List<F64>], lower: [List<F64>]) -> Correlation {
   entries = exact_entries(rows)
-  factor = lower_triangle(reference.factorize(entries), rows.size)
+  factor = lower_triangle(lower, rows.size)
   check_factor(entries, matrix.times_transpose(factor))
   Correlation { matrix: entries, factor }
 }

@@ -7,6 +7,7 @@
 pub module
 
 import random { Rng }
+import ./blocks
 import ./conditioning
 import ./correlation
 import ./numeric/matrix { Rows }
@@ -38,7 +39,7 @@ pub fn draw_even(edit rng: Rng, size: Int) -> Correlation fails Problem {
 pub fn draw_lkj(edit rng: Rng, size: Int, concentration: F64) -> Correlation fails Problem {
   claim if fails { identical(rng, old rng) } else { result.size() == size }
 
-  count = checked_size(size)
+  count = reference.checked_size(size)
   if not (concentration > 0.0 and concentration.is_finite()) {
     fail Problem.bad_concentration(concentration)
   }
@@ -94,13 +95,28 @@ pub fn draw_with_eigenvalues(edit rng: Rng, eigenvalues: [F64]) -> Correlation f
   correlation.from_factor(triangular.from_square(rows))
 }
 
+// Draws near `block_pattern(sizes, levels)`. To draw many, make the pattern once and call
+// `draw_near`, which saves checking it each time.
+pub fn draw_in_blocks(edit rng: Rng, sizes: [Int], levels: [List<F64>], degrees: Int) -> Correlation
+    fails Problem {
+  claim if fails { identical(rng, old rng) }
+
+  draw_near(edit rng, block_pattern(sizes, levels), degrees)
+}
+
+// Returns the exact pattern for blocks of these sizes. Two variables in blocks a and b have the
+// correlation `levels[a][b]`, so the diagonal of `levels` has the correlation inside each block.
+pub fn block_pattern(sizes: [Int], levels: [List<F64>]) -> Correlation fails Problem {
+  blocks.pattern(sizes, levels)
+}
+
+// Puts matrices along the diagonal, with exact zeros between one and another.
+pub fn block_diagonal(groups: [Correlation]) -> Correlation fails Problem {
+  blocks.independent(groups)
+}
+
 // Draws the triangular factor of a Wishart matrix whose mean is `center`.
 fn sample_factor(edit rng: Rng, center: Correlation, degrees: Int) -> Rows {
   if degrees < 1 { fail Problem.bad_degrees(degrees) }
   matrix.times_lower(center.factor, variates.wishart_factor(edit rng, center.size(), degrees))
-}
-
-fn checked_size(size: Int) -> Size {
-  if size < 1 { fail Problem.bad_size(size) }
-  Size.of(size) else fail Problem.bad_size(size)
 }

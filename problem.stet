@@ -3,9 +3,11 @@ pub type Problem =
   | bad_size(Int)
   | bad_concentration(F64)
   | bad_degrees(Int)
+  // How many rows of levels were given, and how many were needed.
+  | wrong_count(Int, Int)
   // This row's length isn't the number of rows.
   | not_square(Int)
-  // Where a case has two numbers, they are an entry's row and column.
+  // This case and the next three say where the entry is, by row and column.
   | not_finite(Int, Int)
   | not_symmetric(Int, Int)
   | diagonal_not_one(Int)
@@ -23,6 +25,7 @@ pub Problem is Shown {
       :bad_size(size) => "can't make a matrix or a block of {size} variables"
       :bad_concentration(value) => "the concentration is {value}, but must be positive and finite"
       :bad_degrees(degrees) => "the degrees of freedom are {degrees}, but must be at least 1"
+      :wrong_count(given, needed) => "a list has {given} items, but needs {needed}"
       :not_square(i) => "the matrix isn't square: row {i} has the wrong length"
       :not_finite(i, j) => "entry [{i}][{j}] isn't a finite number"
       :not_symmetric(i, j) => "entry [{i}][{j}] differs from entry [{j}][{i}]"

@@ -9,6 +9,11 @@ import ./problem { Problem }
 // seldom exactly symmetric, and the zero eigenvalues of a singular one come out slightly negative.
 pub const input_tolerance = 1e-10
 
+internal fn checked_size(size: Int) -> Size {
+  if size < 1 { fail Problem.bad_size(size) }
+  Size.of(size) else fail Problem.bad_size(size)
+}
+
 internal fn check_square_and_finite(rows: [List<F64>]) fails Problem {
   claim succeeds
     == (rows.size > 0 and is_square(rows, rows.size) and every row in rows {
@@ -22,11 +27,16 @@ internal fn check_square_and_finite(rows: [List<F64>]) fails Problem {
   }
 }
 
-// Checks all that a square matrix needs to be a correlation matrix, apart from its eigenvalues.
-internal fn check_entries(rows: [List<F64>]) fails Problem {
+internal fn check_diagonal(rows: [List<F64>]) fails Problem {
   for i, row in rows {
     if not row[i].is_near(1.0, input_tolerance) { fail :diagonal_not_one(i) }
-    for j in 0..i {
+  }
+}
+
+// Checks that a square matrix is symmetric, and that each entry could be a correlation.
+internal fn check_pairs(rows: [List<F64>]) fails Problem {
+  for i, row in rows {
+    for j in 0..=i {
       if not row[j].is_near(rows[j][i], input_tolerance) { fail :not_symmetric(i, j) }
       if not (row[j].abs() <= 1.0 + input_tolerance) { fail :correlation_out_of_range(i, j) }
     }

@@ -1,0 +1,74 @@
+import corrgen
+import random
+import ./checks { SmallSize, expect_valid }
+
+const levels: List<List<F64>> = [[0.7, -0.2], [-0.2, 0.4]]
+
+test "a pattern has each level in its place" {
+  pattern = corrgen.block_pattern([2, 3], levels)
+  expect_valid(pattern)
+  expect pattern.matrix == [
+    [1.0, 0.7, -0.2, -0.2, -0.2],
+    [0.7, 1.0, -0.2, -0.2, -0.2],
+    [-0.2, -0.2, 1.0, 0.4, 0.4],
+    [-0.2, -0.2, 0.4, 1.0, 0.4],
+    [-0.2, -0.2, 0.4, 0.4, 1.0],
+  ]
+}
+
+test "a draw stays near its levels" (seed: Int, first: SmallSize, second: SmallSize) {
+  var rng = random.new(seed)
+  drawn = corrgen.draw_in_blocks(edit rng, [first, second], levels, 10_000)
+  expect drawn.size() == first + second
+  expect_valid(drawn)
+  for i, row in drawn.matrix {
+    for j in 0..i {
+      level = levels[Int(i >= first)][Int(j >= first)]
+      expect row[j] != level and row[j].is_near(level, 0.06)
+    }
+  }
+}
+
+test "levels that suit small blocks can be impossible for large ones" {
+  strong_between: List<List<F64>> = [[0.2, 0.5], [0.5, 0.2]]
+  expect corrgen.block_pattern([2, 2], strong_between) succeeds
+  var rng = random.new(1)
+  expect corrgen.draw_in_blocks(
+    edit rng,
+    [3, 3],
+    strong_between,
+    50,
+  ) fails :not_positive_semidefinite(_)
+  expect rng.next() == {
+    var fresh = random.new(1)
+    fresh.next()
+  }
+}
+
+test "bad blocks are reported by their place in the levels" {
+  expect corrgen.block_pattern([], []) fails :bad_size(0)
+  expect corrgen.block_pattern([2, 0], levels) fails :bad_size(0)
+  expect corrgen.block_pattern([Int.max_value(), 1], levels) fails :bad_size(_)
+  expect corrgen.block_pattern([2, 2, 2], levels) fails :wrong_count(2, 3)
+  expect corrgen.block_pattern([3, 3], [[0.5, 0.1], [0.2, 0.5]]) fails :not_symmetric(1, 0)
+  expect corrgen.block_pattern([3, 3], [[0.5, 0.1], [0.1, 1.5]]) fails :correlation_out_of_range(
+    1,
+    1,
+  )
+}
+
+test "independent blocks keep their entries, with exact zeros between them" (
+  seed: Int,
+  first: SmallSize,
+  second: SmallSize,
+) {
+  var rng = random.new(seed)
+  groups = [corrgen.draw_even(edit rng, first), corrgen.draw_even(edit rng, second)]
+  joined = corrgen.block_diagonal(groups)
+  expect_valid(joined)
+  expect joined.matrix
+    == groups[0].matrix.map(row => row + List.filled(second, 0.0))
+      + groups[1].matrix.map(row => List.filled(first, 0.0) + row)
+}
+
+expect corrgen.block_diagonal([]) fails :bad_size(0)
