@@ -10,6 +10,7 @@ import random { Rng }
 import ./blocks
 import ./conditioning
 import ./correlation
+import ./covariance
 import ./numeric/matrix { Rows }
 import ./numeric/triangular
 import ./numeric/variates
@@ -19,6 +20,7 @@ import ./spectrum
 
 pub type Conditioning = conditioning.Conditioning
 pub type Correlation = correlation.Correlation
+pub type Covariance = covariance.Covariance
 pub type Problem = problem.Problem
 
 // The most by which an entry of factor × factorᵀ may differ from the correlation that it stands

@@ -3,7 +3,7 @@ pub type Problem =
   | bad_size(Int)
   | bad_concentration(F64)
   | bad_degrees(Int)
-  // How many rows of levels were given, and how many were needed.
+  // How many deviations or rows of levels were given, and how many were needed.
   | wrong_count(Int, Int)
   // This row's length isn't the number of rows.
   | not_square(Int)
@@ -18,6 +18,9 @@ pub type Problem =
   | eigenvalue_not_finite(Int)
   // What the eigenvalues add up to, and what they should.
   | wrong_total(F64, Int)
+  | negative_deviation(Int)
+  // This variable's variance is neither 0 nor between about 2.2e-308 and 1.8e308.
+  | bad_variance(Int)
 
 pub Problem is Shown {
   fn text(self) -> Text {
@@ -36,6 +39,8 @@ pub Problem is Shown {
       :negative_eigenvalue(i) => "eigenvalue [{i}] is negative"
       :eigenvalue_not_finite(i) => "eigenvalue [{i}] isn't a finite number"
       :wrong_total(total, size) => "the eigenvalues add up to {total}, but must add up to {size}"
+      :negative_deviation(i) => "standard deviation [{i}] is negative"
+      :bad_variance(i) => "variance [{i}] must be 0, or between about 2.2e-308 and 1.8e308"
     }
   }
 }

@@ -37,8 +37,8 @@ internal fn check_diagonal(rows: [List<F64>]) fails Problem {
 internal fn check_pairs(rows: [List<F64>]) fails Problem {
   for i, row in rows {
     for j in 0..=i {
-      if not row[j].is_near(rows[j][i], input_tolerance) { fail :not_symmetric(i, j) }
       if not (row[j].abs() <= 1.0 + input_tolerance) { fail :correlation_out_of_range(i, j) }
+      if not row[j].is_near(rows[j][i], input_tolerance) { fail :not_symmetric(i, j) }
     }
   }
 }

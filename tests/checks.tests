@@ -1,6 +1,6 @@
 // Plain versions of the rules, which share no code with the package.
 
-import corrgen { Correlation }
+import corrgen { Correlation, Covariance }
 import math
 import random { Rng }
 
@@ -19,6 +19,19 @@ pub fn expect_valid(drawn: Correlation, tolerance: F64 = 1e-13) {
       expect entry.bits() == drawn.matrix[j][i].bits() and entry.abs() <= 1.0
       expect j <= i or drawn.factor[i][j] == 0.0
       expect math.exact_dot(drawn.factor[i], drawn.factor[j]).is_near(entry, tolerance)
+    }
+  }
+}
+
+pub fn expect_valid_covariance(drawn: Covariance) {
+  expect_valid(drawn.correlation)
+  for i, row in drawn.matrix {
+    for j, entry in row {
+      scale = drawn.deviations[i] * drawn.deviations[j]
+      expect entry.is_finite() and entry.bits() == drawn.matrix[j][i].bits()
+      expect entry.is_near(scale * drawn.correlation.matrix[i][j], 1e-13 * scale)
+      expect j <= i or drawn.factor[i][j] == 0.0
+      expect math.exact_dot(drawn.factor[i], drawn.factor[j]).is_near(entry, 1e-13 * scale)
     }
   }
 }

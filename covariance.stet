@@ -1,0 +1,74 @@
+// The type of a valid covariance matrix. Only this module can make one.
+
+import ./correlation { Correlation }
+import ./numeric/matrix { Rows, is_lower_triangular, is_symmetric }
+import ./problem { Problem }
+import ./reference
+
+// A covariance matrix and its lower triangular factor, with the standard deviations and the
+// correlations that it's made of. A variable may have a deviation of 0, and then its entries in
+// `correlation` mean nothing.
+pub type Covariance {
+  pub readonly matrix: Rows,
+  pub readonly factor: Rows,
+  pub readonly deviations: List<F64>,
+  pub readonly correlation: Correlation,
+}
+  claim is_symmetric(@matrix)
+  claim @factor.size == @matrix.size and is_lower_triangular(@factor)
+  claim @deviations.size == @matrix.size and @correlation.size() == @matrix.size
+
+// The number of variables.
+pub fn Covariance.size(self) -> Size { @matrix.size }
+
+// Checks a matrix of your own, to use it as a reference or to get its factor and conditioning. It's
+// judged by its correlations, so the units of its variables make no difference.
+pub fn Covariance.of(rows: [List<F64>]) -> Covariance fails Problem {
+  reference.check_square_and_finite(rows)
+  for i, row in rows {
+    if row[i] != 0.0 and not is_usable_variance(row[i]) { fail :bad_variance(i) }
+  }
+
+  // A variable that doesn't vary can't covary. If it does, this gives an infinity, which is
+  // refused.
+  deviations = List.filled_by(rows.size, i => rows[i][i].abs().sqrt())
+  scaled = matrix.build(rows.size, (i, j) => {
+    if i == j { return 1.0 }
+    if rows[i][j] == 0.0 { 0.0 } else { rows[i][j] / (deviations[i] * deviations[j]) }
+  })
+
+  reference.check_pairs(scaled)
+  assemble(rows, Correlation.of(scaled), deviations)
+}
+
+// Gives each variable of a correlation matrix a standard deviation.
+pub fn Covariance.from_deviations(correlations: Correlation, deviations: [F64]) -> Covariance
+    fails Problem {
+  size = correlations.size()
+  if deviations.size != size { fail :wrong_count(deviations.size, size) }
+  for i, deviation in deviations {
+    if deviation < 0.0 { fail :negative_deviation(i) }
+    if deviation != 0.0 and not is_usable_variance(deviation * deviation) { fail :bad_variance(i) }
+  }
+
+  rows = matrix.build(size, (i, j) => deviations[i] * deviations[j] * correlations.matrix[i][j])
+  assemble(rows, correlations, deviations)
+}
+
+// A subnormal variance has too few digits for a factor to reproduce it within tolerance.
+fn is_usable_variance(variance: F64) -> Bool {
+  F64.smallest_normal() <= variance <= F64.max_value()
+}
+
+fn assemble(rows: [List<F64>], take correlations: Correlation, deviations: [F64]) -> Covariance {
+  require correlations.size() == rows.size, deviations.size == rows.size
+
+  Covariance {
+    matrix: matrix.build(rows.size, (i, j) => rows[max(i, j)][min(i, j)]),
+    factor: matrix.build(rows.size, (i, j) => {
+      if j <= i { deviations[i] * correlations.factor[i][j] } else { 0.0 }
+    }),
+    deviations: copy deviations,
+    correlation: correlations,
+  }
+}
