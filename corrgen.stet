@@ -117,6 +117,32 @@ pub fn block_diagonal(groups: [Correlation]) -> Correlation fails Problem {
   blocks.independent(groups)
 }
 
+// Draws the covariances that you'd estimate from `degrees + 1` observations of normal data whose
+// true covariances are `center`. That's a Wishart draw whose mean is `center`.
+pub fn draw_covariance_near(edit rng: Rng, center: Covariance, degrees: Int) -> Covariance
+    fails Problem {
+  claim if degrees < 1 { fails and identical(rng, old rng) }
+
+  scale_up(sample_factor(edit rng, center.correlation, degrees), center.deviations)
+}
+
+// Draws a covariance matrix that has these eigenvalues, and eigenvectors that favor no direction.
+// None may be negative, but they can have any total.
+pub fn draw_covariance_with_eigenvalues(edit rng: Rng, eigenvalues: [F64]) -> Covariance
+    fails Problem {
+  claim if eigenvalues.any(value => value < 0.0) { fails and identical(rng, old rng) }
+
+  spectrum.check_eigenvalues(eigenvalues)
+  lower = triangular.from_square(spectrum.random_root(edit rng, eigenvalues))
+  scale_up(lower, List.filled(lower.size, 1.0))
+}
+
+// Makes the covariance matrix whose factor is `lower`, with each row multiplied by its scale.
+fn scale_up(lower: [List<F64>], scales: [F64]) -> Covariance {
+  deviations = List.filled_by(lower.size, i => scales[i] * matrix.length(lower[i]))
+  Covariance.from_deviations(correlation.from_factor(lower), deviations)
+}
+
 // Draws the triangular factor of a Wishart matrix whose mean is `center`.
 fn sample_factor(edit rng: Rng, center: Correlation, degrees: Int) -> Rows {
   if degrees < 1 { fail Problem.bad_degrees(degrees) }
