@@ -30,16 +30,26 @@ internal fn spectrum(take rows: List<List<F64>>) -> List<F64> {
   values.map(value => if value > noise { value } else { 0.0 })
 }
 
-// Summarizes a matrix from its spectrum and its triangular factor.
-internal fn summarize(eigenvalues: [F64], factor: [List<F64>]) -> Conditioning {
-  (largest, smallest) = (eigenvalues[0], eigenvalues[eigenvalues.size - 1])
-  var log_determinant = if smallest > 0.0 { 0.0 } else { -F64.infinity() }
+internal fn rank(eigenvalues: [F64]) -> Int { eigenvalues.count(value => value > 0.0) }
+
+internal fn singular(largest: F64, nonzero_count: Int) -> Conditioning {
+  Conditioning {
+    largest_eigenvalue: largest,
+    smallest_eigenvalue: 0.0,
+    condition_number: F64.infinity(),
+    log_determinant: -F64.infinity(),
+    rank: nonzero_count,
+  }
+}
+
+internal fn full_rank(largest: F64, smallest: F64, factor: [List<F64>]) -> Conditioning {
+  var log_determinant = 0.0
   for i, row in factor { log_determinant += 2.0 * row[i].ln() }
   Conditioning {
     largest_eigenvalue: largest,
     smallest_eigenvalue: smallest,
     condition_number: largest / smallest,
     log_determinant,
-    rank: eigenvalues.count(value => value > 0.0),
+    rank: factor.size,
   }
 }

@@ -26,7 +26,10 @@ pub fn Correlation.eigenvalues(self) -> List<F64> { conditioning.spectrum(@matri
 
 // Works out how close the matrix is to degenerate. It finds the eigenvalues anew on each call.
 pub fn Correlation.conditioning(self) -> Conditioning {
-  conditioning.summarize(@eigenvalues(), @factor)
+  values = @eigenvalues()
+  rank = conditioning.rank(values)
+  if rank < @size() { return conditioning.singular(values[0], rank) }
+  conditioning.full_rank(values[0], values[rank - 1], @factor)
 }
 
 // Checks a matrix of your own, to use it as a reference or to get its factor and conditioning.

@@ -1,7 +1,9 @@
 // The type of a valid covariance matrix. Only this module can make one.
 
+import ./conditioning { Conditioning }
 import ./correlation { Correlation }
 import ./numeric/matrix { Rows, is_lower_triangular, is_symmetric }
+import ./numeric/triangular
 import ./problem { Problem }
 import ./reference
 
@@ -53,6 +55,43 @@ pub fn Covariance.from_deviations(correlations: Correlation, deviations: [F64]) 
 
   rows = matrix.build(size, (i, j) => deviations[i] * deviations[j] * correlations.matrix[i][j])
   assemble(rows, correlations, deviations)
+}
+
+// The eigenvalues, largest first. One that's lost in the rounding of the largest is given as 0.
+pub fn Covariance.eigenvalues(self) -> List<F64> {
+  unit = @deviations.max() else panic("a matrix has a variable")
+  if unit == 0.0 { return List.filled(@size(), 0.0) }
+  @scaled_eigenvalues(@deviations.map(deviation => deviation / unit))
+    .map(value => value * unit * unit)
+}
+
+// Works out how close the matrix is to degenerate. The rank is judged by the correlations, so
+// variables in very different units give a large condition number, but not a singular matrix.
+pub fn Covariance.conditioning(self) -> Conditioning {
+  largest = @eigenvalues()[0]
+  varying = @deviations.map(deviation => if deviation > 0.0 { 1.0 } else { 0.0 })
+  rank = conditioning.rank(@scaled_eigenvalues(varying))
+  if rank < @size() { return conditioning.singular(largest, rank) }
+
+  // If all the eigenvalues are equal, rounding could put the two in the wrong order.
+  conditioning.full_rank(largest, min(@smallest_eigenvalue(), largest), @factor)
+}
+
+// The eigenvalues that the matrix would have with these deviations.
+fn Covariance.scaled_eigenvalues(self, scales: [F64]) -> List<F64> {
+  rows = @correlation.matrix
+  conditioning.spectrum(matrix.build(rows.size, (i, j) => scales[i] * scales[j] * rows[i][j]))
+}
+
+// Finds it from the inverse's largest eigenvalue, which stays accurate whatever the units are.
+fn Covariance.smallest_eigenvalue(self) -> F64 {
+  unit = @deviations.min() else panic("a matrix has a variable")
+  var inverse = triangular.invert(@correlation.factor)
+  for edit row in inverse {
+    for k, deviation in @deviations { row[k] *= unit / deviation }
+  }
+
+  unit * unit / conditioning.spectrum(matrix.times_transpose(inverse))[0]
 }
 
 // A subnormal variance has too few digits for a factor to reproduce it within tolerance.

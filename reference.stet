@@ -52,9 +52,11 @@ internal fn factorize(entries: [List<F64>]) -> Rows fails Problem {
   smallest = values.min() else panic("a reference isn't empty")
   if smallest < -input_tolerance { fail :not_positive_semidefinite(smallest) }
 
-  // Noise is dropped, so that draws around a singular reference are singular in the same way.
+  // Noise is dropped, so that draws around a singular reference are singular in the same way. Only
+  // half of the floor counts, so that `conditioning` never sees an eigenvalue that the factor
+  // lacks.
   largest = values.max() else panic("a reference isn't empty")
-  noise = min(eigen.noise_floor(values.size, largest), input_tolerance)
+  noise = min(eigen.noise_floor(values.size, largest) / 2.0, input_tolerance)
   roots = values.map(value => if value > noise { value.sqrt() } else { 0.0 })
   triangular.from_square(matrix.build(entries.size, (i, k) => vectors[k][i] * roots[k]))
 }

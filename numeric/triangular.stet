@@ -1,4 +1,5 @@
-// Ways to find a lower triangular factor L, with no negative entry on its diagonal.
+// Ways to find a lower triangular factor L, with no negative entry on its diagonal, and to
+// invert one.
 
 import math
 import ./matrix { Rows }
@@ -34,4 +35,20 @@ pub fn from_square(take rows: Rows) -> Rows {
   }
 
   rows
+}
+
+// Returns the inverse of a lower triangular matrix that has no zero on its diagonal.
+pub simd fn invert(lower: [List<F64>]) -> Rows {
+  var inverse = List<List<F64>>()
+  for i, row in lower {
+    var solved = List.filled(lower.size, 0.0)
+    for k in 0..i {
+      matrix.add_scaled(edit solved[..k + 1], -row[k] / row[i], inverse[k][..k + 1])
+    }
+
+    solved[i] = 1.0 / row[i]
+    inverse.push(solved)
+  }
+
+  inverse
 }
