@@ -1,5 +1,6 @@
 // Checks a matrix that a caller gives, and finds its factor.
 
+import math
 import ./numeric/eigen
 import ./numeric/matrix { Rows, is_square }
 import ./numeric/triangular
@@ -49,7 +50,8 @@ internal fn factorize(entries: [List<F64>]) -> Rows fails Problem {
 
   // The matrix is invalid, singular or nearly so, and only its eigenvalues can tell which.
   (values, vectors) = eigen.decompose(entries)
-  smallest = values.min() else panic("a reference isn't empty")
+  weakest = values.find_min_by(value => value) else panic("a reference isn't empty")
+  smallest = variance_along(entries, vectors[weakest])
   if smallest < -input_tolerance { fail :not_positive_semidefinite(smallest) }
 
   // Noise is dropped, so that draws around a singular reference are singular in the same way. Only
@@ -59,4 +61,10 @@ internal fn factorize(entries: [List<F64>]) -> Rows fails Problem {
   noise = min(eigen.noise_floor(values.size, largest) / 2.0, input_tolerance)
   roots = values.map(value => if value > noise { value.sqrt() } else { 0.0 })
   triangular.from_square(matrix.build(entries.size, (i, k) => vectors[k][i] * roots[k]))
+}
+
+// For an eigenvector, this is its eigenvalue. With thousands of variables, the computed eigenvalue
+// can be off by `input_tolerance`, but this is never negative for a valid matrix, beyond rounding.
+fn variance_along(entries: [List<F64>], direction: [F64]) -> F64 {
+  math.exact_dot(direction, entries.map(row => math.exact_dot(row, direction)))
 }
