@@ -35,7 +35,16 @@ pub fn Correlation.conditioning(self) -> Conditioning {
 // Checks a matrix of your own, to use it as a reference or to get its factor and conditioning.
 // Errors within `input_tolerance` are removed, by keeping the entries below the diagonal.
 pub fn Correlation.of(rows: [List<F64>]) -> Correlation fails Problem {
-  claim if succeeds { result.size() == rows.size }
+  claim if succeeds { result.size() == rows.size and is_square(rows, rows.size) }
+  claim if succeeds {
+    every i in 0..rows.size {
+      rows[i][i].is_near(1.0, 1e-10) and every j in 0..i {
+        rows[i][j].is_near(rows[j][i], 1e-10)
+          and rows[i][j].abs() <= 1.0 + 1e-10
+          and result.matrix[i][j] == rows[i][j].clamp(-1.0, 1.0)
+      }
+    }
+  }
 
   reference.check_square_and_finite(rows)
   reference.check_diagonal(rows)

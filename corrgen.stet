@@ -39,6 +39,7 @@ pub fn draw_even(edit rng: Rng, size: Int) -> Correlation fails Problem {
 // proportional to determinant^(concentration - 1). A concentration of 1 is even, a larger one
 // favors weak correlations, and a smaller one favors matrices that are nearly singular.
 pub fn draw_lkj(edit rng: Rng, size: Int, concentration: F64) -> Correlation fails Problem {
+  claim succeeds == (1 <= size <= 1 << 24 and concentration > 0.0 and concentration.is_finite())
   claim if fails { identical(rng, old rng) } else { result.size() == size }
 
   count = reference.checked_size(size)

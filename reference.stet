@@ -10,9 +10,12 @@ import ./problem { Problem }
 // seldom exactly symmetric, and the zero eigenvalues of a singular one come out slightly negative.
 pub const input_tolerance = 1e-10
 
+// Beyond this, a matrix has over 2^48 entries, which no address space can hold.
+const max_size = 1 << 24
+
 internal fn checked_size(size: Int) -> Size {
-  if size < 1 { fail Problem.bad_size(size) }
-  Size.of(size) else fail Problem.bad_size(size)
+  if not (1 <= size <= max_size) { fail Problem.bad_size(size) }
+  size
 }
 
 internal fn check_square_and_finite(rows: [List<F64>]) fails Problem {
@@ -29,15 +32,27 @@ internal fn check_square_and_finite(rows: [List<F64>]) fails Problem {
 }
 
 internal fn check_diagonal(rows: [List<F64>]) fails Problem {
+  proved require is_square(rows, rows.size)
+
   for i, row in rows {
+    invariant every k in 0..i { rows[k][k].is_near(1.0, input_tolerance) }
+
     if not row[i].is_near(1.0, input_tolerance) { fail :diagonal_not_one(i) }
   }
 }
 
 // Checks that a square matrix is symmetric, and that each entry could be a correlation.
 internal fn check_pairs(rows: [List<F64>]) fails Problem {
+  proved require is_square(rows, rows.size)
+
   for i, row in rows {
-    for j in 0..=i {
+    invariant every k in 0..i {
+      every j in 0..=k { is_sound_pair(rows, k, j) }
+    }
+
+    for j in 0..i + 1 {
+      invariant every k in 0..j { is_sound_pair(rows, i, k) }
+
       if not (row[j].abs() <= 1.0 + input_tolerance) { fail :correlation_out_of_range(i, j) }
       if not row[j].is_near(rows[j][i], input_tolerance) { fail :not_symmetric(i, j) }
     }
@@ -67,4 +82,13 @@ internal fn factorize(entries: [List<F64>]) -> Rows fails Problem {
 // can be off by `input_tolerance`, but this is never negative for a valid matrix, beyond rounding.
 fn variance_along(entries: [List<F64>], direction: [F64]) -> F64 {
   math.exact_dot(direction, entries.map(row => math.exact_dot(row, direction)))
+}
+
+internal spec fn is_sound_pair(rows: [List<F64>], i: Int, j: Int) -> Bool {
+  0 <= j < rows.size
+    and 0 <= i < rows[j].size
+    and i < rows.size
+    and j < rows[i].size
+    and rows[i][j].abs() <= 1.0 + 1e-10
+    and rows[i][j].is_near(rows[j][i], 1e-10)
 }

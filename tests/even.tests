@@ -26,7 +26,7 @@ test "a seed repeats its matrices, and each draw is new" {
 
 test "a bad size or concentration is refused" {
   var rng = random.new(1)
-  expect corrgen.draw_even(edit rng, each(0, -1, Int.max_value())) fails :bad_size(_)
+  expect corrgen.draw_even(edit rng, each(0, -1, 1 << 40, Int.max_value())) fails :bad_size(_)
   concentration = each(0.0, -1.0, F64.nan(), F64.infinity())
   expect corrgen.draw_lkj(edit rng, 3, concentration) fails :bad_concentration(_)
 }
