@@ -12,3 +12,16 @@
 4. An invalid reference is reported before any random number is used, and a valid one is accepted.
 5. The draws follow the distribution that I asked for, so my stress test isn't quietly biased.
 6. The summary tells me truly how close to degenerate the matrix is.
+
+## Other rules
+- A negative eigenvalue is refused however small it is. A total that's off by at most 1e-10 for each eigenvalue is accepted, and they're all scaled to fit it.
+- A reference is refused if its correlations have an eigenvalue below -1e-10. It's never repaired beyond that.
+- Draws with chosen eigenvalues favor no variable and no sign, but aren't exactly even over the correlation matrices that have those eigenvalues.
+- A drawn correlation averages slightly closer to 0 than its reference, as a sample correlation does.
+- An eigenvalue of at most 8 √size × 2^-52 times the largest is reported as 0. If a correlation matrix has one, it counts as singular: its condition number is infinite, and its log determinant is minus infinity.
+- A covariance matrix's rank is judged by its correlations, so that units don't affect it. Its summary can then give a smallest eigenvalue that `eigenvalues()` rounds to 0.
+- A factor has no negative entry on its diagonal. A singular matrix has many such factors, and may get any of them.
+- A variance is 0, or between about 2.2e-308 and 1.8e308. A covariance draw that lands outside that range fails, which is the only failure that comes after random numbers are used.
+- A variable whose variance is 0 must have covariances of 0. Its correlations mean nothing.
+- Every entry of a block pattern's levels must be between -1 and 1, even the unused one inside a block of one variable.
+- A matrix or a block has from 1 to 2^24 variables. Memory runs out long before that, and the package doesn't check for it.
