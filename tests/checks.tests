@@ -58,28 +58,35 @@ pub fn expect_same_distribution(first: [F64], second: [F64]) {
   expect F64(widest_gap) < 2.23 * (2.0 * F64(first.size)).sqrt()
 }
 
-// Counts the eigenvalues below `bound` by Sylvester's law of inertia: it's the number of negative
-// pivots in the elimination of matrix - bound × I.
-pub fn count_eigenvalues_below(matrix: [List<F64>], bound: F64) -> Int {
-  var rows = copy matrix, count = 0
-  for k in 0..rows.size {
-    pivot = rows[k][k] - bound
-    if pivot < 0.0 { count += 1 }
-    for i in k + 1..rows.size {
-      ratio = rows[i][k] / pivot
-      for j in k + 1..rows.size { rows[i][j] -= ratio * rows[k][j] }
+// Finds the eigenvalues by Jacobi's method, which rotates each pair's entry to 0 in turn. Returns
+// the smallest first.
+pub fn plain_eigenvalues(matrix: [List<F64>]) -> List<F64> {
+  var rows = copy matrix
+  for _ in 0..20 {
+    for p in 0..rows.size {
+      for q in 0..p {
+        if rows[p][q] == 0.0 { continue }
+        angle = 0.5 * (2.0 * rows[p][q] / (rows[p][p] - rows[q][q])).atan()
+        (cos, sin) = (angle.cos(), angle.sin())
+        for k in 0..rows.size {
+          (a, b) = (rows[p][k], rows[q][k])
+          (rows[p][k], rows[q][k]) = (cos * a + sin * b, cos * b - sin * a)
+        }
+
+        for edit row in rows {
+          (row[p], row[q]) = (cos * row[p] + sin * row[q], cos * row[q] - sin * row[p])
+        }
+      }
     }
   }
 
-  count
+  List.filled_by(rows.size, k => rows[k][k]).sorted()
 }
 
 pub fn expect_eigenvalues(matrix: [List<F64>], expected: [F64], tolerance: F64) {
-  expect expected.size == matrix.size
-  for rank, value in expected.sorted() {
-    expect count_eigenvalues_below(matrix, value - tolerance) <= rank
-    expect count_eigenvalues_below(matrix, value + tolerance) > rank
-  }
+  found = plain_eigenvalues(matrix)
+  expect found.size == expected.size
+  for k, value in expected.sorted() { expect found[k].is_near(value, tolerance) }
 }
 
 // The matrix in which every pair of variables has the same correlation.

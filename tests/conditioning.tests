@@ -14,12 +14,12 @@ test "the summary of two variables follows from their correlation" {
   expect summary.log_determinant.is_near((1.0 - r * r).ln(), 1e-12)
 }
 
-test "the eigenvalues agree with counting pivots" (seed: Int, size: SmallSize) {
+test "the eigenvalues agree with Jacobi's method" (seed: Int, size: SmallSize) {
   var rng = random.new(seed)
   drawn = corrgen.draw_lkj(edit rng, size, 2.0)
   eigenvalues = drawn.eigenvalues()
   expect eigenvalues.reversed().is_sorted()
-  expect_eigenvalues(drawn.matrix, eigenvalues, 1e-9)
+  expect_eigenvalues(drawn.matrix, eigenvalues, 1e-12)
   expect drawn.conditioning().log_determinant.is_near(eigenvalues.sum(x => x.ln()), 1e-7)
 }
 

@@ -37,7 +37,7 @@ test "a draw has the chosen eigenvalues, at any scale" (seed: Int, size: SmallSi
   chosen = List.filled_by(size, _ => scale * F64(rng.below(4)))
   drawn = corrgen.draw_covariance_with_eigenvalues(edit rng, chosen)
   expect_valid_covariance(drawn)
-  expect_eigenvalues(drawn.matrix, chosen, 1e-7 * scale)
+  expect_eigenvalues(drawn.matrix, chosen, 1e-12 * scale)
 }
 
 test "bad requests for a covariance matrix are refused" {

@@ -15,15 +15,23 @@ table Weight | value: F64 {
 
 type Weights = List<Weight> where it.size <= 12
 
-test "a draw is valid, and has the chosen eigenvalues" (seed: Int, weights: Weights) {
+fn expect_chosen_eigenvalues(seed: Int, weights: [Weight]) {
   values = weights.map(weight => weight.value) + [1.0]
   chosen = values.map(value => value * F64(values.size) / values.sum())
   var rng = random.new(seed)
   drawn = corrgen.draw_with_eigenvalues(edit rng, chosen)
   expect_valid(drawn)
-  expect_eigenvalues(drawn.matrix, chosen, 1e-7)
+  expect_eigenvalues(drawn.matrix, chosen, 1e-12)
   found = drawn.eigenvalues().reversed()
   for k, value in chosen.sorted() { expect found[k].is_near(value, 2e-13) }
+}
+
+test "a draw is valid, and has the chosen eigenvalues" (seed: Int, weights: Weights) {
+  expect_chosen_eigenvalues(seed, weights)
+}
+
+test "eigenvalues may cluster just under 1" {
+  expect_chosen_eigenvalues(1, [:almost, :zero, :small, :zero, :two, :two, :one, :two, :almost])
 }
 
 test "the summary shows the conditioning that was chosen" {

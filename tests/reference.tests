@@ -1,7 +1,7 @@
 import corrgen { Correlation }
 import math
 import random
-import ./checks { SmallSize, count_eigenvalues_below, equicorrelated, expect_valid }
+import ./checks { SmallSize, equicorrelated, expect_valid, plain_eigenvalues }
 
 test "a valid reference keeps its entries, and gets its Cholesky factor" {
   reference = Correlation.of([[1.0, 0.6], [0.6, 1.0]])
@@ -79,7 +79,7 @@ test "a table of random correlations is accepted just when it has no negative ei
     }
   }
 
-  if count_eigenvalues_below(rows, 0.0) == 0 {
+  if plain_eigenvalues(rows)[0] >= 0.0 {
     expect Correlation.of(rows).matrix == rows
   } else {
     expect Correlation.of(rows) fails :not_positive_semidefinite(_)
