@@ -53,7 +53,7 @@ A `Correlation` or a `Covariance` has:
 
 A call that's refused fails with a `corrgen.Problem`, which you can print or match on. problem.stet lists the cases.
 
-Time grows with the cube of the size. On one core, a draw takes about 2 µs for 5 variables, 0.1 ms for 50, and 0.1 to 0.7 s for 1,000.
+Time grows with the cube of the size. On one core, a draw takes about 2 µs for 5 variables, 0.1 ms for 50, 0.1 to 0.7 s for 1,000, and 10 to 60 s for 4,000. The summary is worked out when you ask for it, and takes about as long again.
 
 ## What's proved
 These hold for every call that returns. It isn't proved that a call never panics, or that it ends.
