@@ -1,6 +1,8 @@
 import corrgen
 import random
-import ./checks { SmallSize, expect_valid }
+import ./checks {
+  SmallSize, expect_mean, expect_same_distribution, expect_valid, simulate_covariances,
+}
 
 const levels: List<List<F64>> = [[0.7, -0.2], [-0.2, 0.4]]
 
@@ -27,6 +29,42 @@ test "a draw stays near its levels" (seed: Int, first: SmallSize, second: SmallS
       expect row[j] != level and row[j].is_near(level, 0.06)
     }
   }
+}
+
+test "draws in blocks match the correlations of simulated data" {
+  degrees = each(2, 3, 20)
+  pattern = corrgen.block_pattern([2, 2], levels)
+  var rng = random.new(10)
+  drawn = List.filled_by(3000, _ => {
+    corrgen.draw_in_blocks(edit rng, [2, 2], levels, degrees).matrix
+  })
+
+  simulated = List.filled_by(3000, _ => simulate_covariances(edit rng, pattern.factor, degrees))
+  for (i, j) in [(0, 1), (1, 2), (2, 3)] {
+    expect_same_distribution(
+      drawn.map(rows => rows[i][j]),
+      simulated.map(rows => rows[i][j] / (rows[i][i] * rows[j][j]).sqrt()),
+    )
+  }
+}
+
+test "a level r moves by about (1 - r²) / √degrees" {
+  degrees = 10_000
+  var rng = random.new(11)
+  drawn = List.filled_by(3000, _ => {
+    corrgen.draw_in_blocks(edit rng, [2, 2], levels, degrees).matrix
+  })
+
+  for (i, j, level) in [(0, 1, 0.7), (1, 2, -0.2), (2, 3, 0.4)] {
+    spread = (1.0 - level * level) / F64(degrees).sqrt()
+    expect_mean(drawn.map(rows => ((rows[i][j] - level) / spread).powi(2)), 1.0)
+  }
+}
+
+test "a draw in blocks is the same as a draw near their pattern" (seed: Int, degrees: SmallSize) {
+  var rng = random.new(seed), twin = random.new(seed)
+  expect corrgen.draw_in_blocks(edit rng, [2, 3], levels, degrees).matrix
+    == corrgen.draw_near(edit twin, corrgen.block_pattern([2, 3], levels), degrees).matrix
 }
 
 test "levels that suit small blocks can be impossible for large ones" {

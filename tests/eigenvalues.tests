@@ -65,6 +65,11 @@ test "a total that's off by rounding is spread over all the eigenvalues" {
   drawn = corrgen.draw_with_eigenvalues(edit rng, [3.0 + 2e-10, 0.0, 0.0])
   expect_valid(drawn)
   expect drawn.conditioning().rank == 1
+
+  scale = each(1.0 - 0.9e-10, 1.0 + 0.9e-10)
+  exact = [1.7, 1.0, 0.3]
+  scaled = corrgen.draw_with_eigenvalues(edit rng, exact.map(value => value * scale))
+  expect_eigenvalues(scaled.matrix, exact, 1e-13)
 }
 
 test "no pair of variables and no sign is favored" {
@@ -77,5 +82,19 @@ test "no pair of variables and no sign is favored" {
   for (i, j) in [(0, 1), (0, 3), (1, 2), (2, 3)] {
     expect_mean(draws.map(rows => rows[i][j]), 0.0)
     expect_same_distribution(first_pair, draws[3000..].map(rows => rows[i][j]))
+  }
+}
+
+// The rotations pair each variable with its neighbors, which would leave those more correlated.
+test "each pair of variables gets an equal share of the correlation" {
+  chosen = each<List<F64>>([2.0, 1.0, 0.0], [3.0, 3.0, 0.0, 0.0, 0.0, 0.0])
+  var rng = random.new(12)
+  draws = List.filled_by(6000, _ => corrgen.draw_with_eigenvalues(edit rng, chosen).matrix)
+
+  // The squares of all the entries add up to the squares of the eigenvalues.
+  size = F64(chosen.size)
+  share = (chosen.sum(value => value * value) - size) / (size * (size - 1.0))
+  for i in 0..chosen.size {
+    for j in 0..i { expect_mean(draws.map(rows => rows[i][j].powi(2)), share) }
   }
 }
