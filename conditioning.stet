@@ -24,8 +24,14 @@ pub Conditioning is Shown {
 
 // The eigenvalues of a positive semidefinite matrix, largest first, with those that are lost in
 // rounding as 0.
-internal fn spectrum(take rows: List<List<F64>>) -> List<F64> {
-  values = eigen.values(rows)
+internal fn spectrum(take rows: List<List<F64>>) -> List<F64> { without_noise(eigen.values(rows)) }
+
+fn without_noise(values: [F64]) -> List<F64> {
+  claim result.size == values.size
+  claim every k, value in values {
+    identical(result[k], if value > floor_for(values) { value } else { 0.0 })
+  }
+
   noise = eigen.noise_floor(values.size, values[0])
   values.map(value => if value > noise { value } else { 0.0 })
 }
@@ -52,4 +58,9 @@ internal fn full_rank(largest: F64, smallest: F64, factor: [List<F64>]) -> Condi
     log_determinant,
     rank: factor.size,
   }
+}
+
+// The floor that NOTES.md gives, for eigenvalues that are listed largest first.
+spec fn floor_for(values: [F64]) -> F64 {
+  8.0 * F64(values.size).sqrt() * 2.220446049250313e-16 * (values.first() else 0.0)
 }

@@ -1,6 +1,6 @@
 import corrgen { Correlation, Covariance }
 import random
-import ./checks { SmallSize, expect_eigenvalues }
+import ./checks { SmallSize, equicorrelated, expect_eigenvalues, plain_eigenvalues }
 
 test "the summary of two variables follows from their correlation" {
   var rng = random.new(each(0..5))
@@ -31,6 +31,43 @@ test "a singular matrix is reported as singular" {
   expect summary.log_determinant == -F64.infinity()
 }
 
+// One pair is correlated by 1 - gap, and the rest not at all. So the eigenvalues are gap, 2 - gap
+// and ones.
+fn nearly_singular(size: Size, gap: F64) -> Correlation {
+  var rows = equicorrelated(size, 0.0)
+  rows[0][1] = 1.0 - gap
+  rows[1][0] = 1.0 - gap
+  Correlation.of(rows)
+}
+
+// The floor in NOTES.md, as a share of the largest eigenvalue.
+fn floor_share(size: Int) -> F64 { 8.0 * F64(size).sqrt() / F64(1 << 52) }
+
+test "a correlation matrix is singular just when an eigenvalue is under the floor" {
+  size = each(2, 9, 100)
+  floor = 2.0 * floor_share(size)
+
+  below = nearly_singular(size, 0.9 * floor)
+  expect below.eigenvalues()[size - 1] == 0.0
+  expect below.conditioning().rank == size - 1
+  expect Covariance.of(below.matrix).conditioning().rank == size - 1
+
+  above = nearly_singular(size, 1.1 * floor)
+  expect above.eigenvalues()[size - 1].is_near(1.1 * floor, 0.1 * floor)
+  expect above.conditioning().rank == size
+  expect Covariance.of(above.matrix).conditioning().rank == size
+}
+
+test "a nearly singular reference has a true summary" {
+  asked = each(6e-15, 1e-13, 2e-11, 1e-9)
+  reference = nearly_singular(2, asked)
+  gap = 1.0 - reference.matrix[0][1]
+  summary = each(reference.conditioning(), Covariance.of(reference.matrix).conditioning())
+  expect summary.rank == 2
+  expect summary.smallest_eigenvalue.is_near(gap, 4e-16)
+  expect summary.log_determinant.is_near((2.0 * gap).ln(), 1e-9 + 4e-16 / gap)
+}
+
 test "a summary can be printed" {
   var rng = random.new(1)
   expect "{corrgen.draw_even(edit rng, 1).conditioning()}"
@@ -59,10 +96,31 @@ test "very different units don't make a covariance matrix singular" {
   expect summary.log_determinant.is_near((0.64).ln(), 1e-13)
 }
 
+test "units that span the whole range of a float still give the smallest eigenvalue" {
+  pair = Correlation.of([[1.0, 0.6], [0.6, 1.0]])
+  summary = Covariance.from_deviations(pair, each([1e-150, 1e150], [1e150, 1e-150])).conditioning()
+  expect summary.rank == 2
+  expect summary.smallest_eigenvalue.is_near(0.64e-300, 1e-314)
+}
+
 test "a variable that doesn't vary lowers the rank" {
   summary = Covariance.of([[4.0, 0.0], [0.0, 0.0]]).conditioning()
   expect summary.rank == 1 and summary.largest_eigenvalue == 4.0
   nothing = Covariance.of([[0.0, 0.0], [0.0, 0.0]]).conditioning()
   expect nothing.rank == 0 and nothing.largest_eigenvalue == 0.0
   expect nothing.condition_number == F64.infinity()
+}
+
+test "a covariance matrix's summary agrees with Jacobi's method" (seed: Int, size: SmallSize) {
+  var rng = random.new(seed)
+  deviations = List.filled_by(size, _ => 0.5 + 3.0 * rng.float())
+  drawn = Covariance.from_deviations(corrgen.draw_lkj(edit rng, size, 5.0), deviations)
+  plain = plain_eigenvalues(drawn.matrix)
+  (smallest, largest) = (plain[0], plain[size - 1])
+  summary = drawn.conditioning()
+  expect summary.rank == size
+  expect summary.largest_eigenvalue.is_near(largest, 1e-11)
+  expect summary.smallest_eigenvalue.is_near(smallest, 1e-11)
+  expect (summary.condition_number * smallest / largest).is_near(1.0, 1e-9)
+  expect summary.log_determinant.is_near(plain.sum(value => value.ln()), 1e-9)
 }
