@@ -20,6 +20,7 @@
 - A drawn correlation averages slightly closer to 0 than its reference, as a sample correlation does.
 - An eigenvalue of at most 8 √size × 2^-52 times the largest is reported as 0. If a correlation matrix has one, it counts as singular: its condition number is infinite, and its log determinant is minus infinity.
 - A covariance matrix's rank is judged by its correlations, so that units don't affect it. Its summary can then give a smallest eigenvalue that `eigenvalues()` rounds to 0.
+- A covariance matrix's eigenvalue or condition number is given as infinite if it's above about 1.8e308. The condition number is still right when only an eigenvalue is.
 - A factor has no negative entry on its diagonal. A singular matrix has many such factors, and may get any of them.
 - A variance is 0, or between about 2.2e-308 and 1.8e308. A covariance draw that lands outside that range fails, which is the only failure that comes after random numbers are used.
 - A variable whose variance is 0 must have covariances of 0. Its correlations mean nothing.

@@ -48,13 +48,18 @@ internal fn singular(largest: F64, nonzero_count: Int) -> Conditioning {
   }
 }
 
-internal fn full_rank(largest: F64, smallest: F64, factor: [List<F64>]) -> Conditioning {
+internal fn full_rank(
+  largest: F64,
+  smallest: F64,
+  condition_number: F64,
+  factor: [List<F64>],
+) -> Conditioning {
   var log_determinant = 0.0
   for i, row in factor { log_determinant += 2.0 * row[i].ln() }
   Conditioning {
     largest_eigenvalue: largest,
     smallest_eigenvalue: smallest,
-    condition_number: largest / smallest,
+    condition_number,
     log_determinant,
     rank: factor.size,
   }

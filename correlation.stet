@@ -29,7 +29,8 @@ pub fn Correlation.conditioning(self) -> Conditioning {
   values = @eigenvalues()
   rank = conditioning.rank(values)
   if rank < @size() { return conditioning.singular(values[0], rank) }
-  conditioning.full_rank(values[0], values[rank - 1], @factor)
+  (largest, smallest) = (values[0], values[rank - 1])
+  conditioning.full_rank(largest, smallest, largest / smallest, @factor)
 }
 
 // Checks a matrix of your own, to use it as a reference or to get its factor and conditioning.

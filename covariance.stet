@@ -59,22 +59,36 @@ pub fn Covariance.from_deviations(correlations: Correlation, deviations: [F64]) 
 
 // The eigenvalues, largest first. One that's lost in the rounding of the largest is given as 0.
 pub fn Covariance.eigenvalues(self) -> List<F64> {
-  unit = @deviations.max() else panic("a matrix has a variable")
-  if unit == 0.0 { return List.filled(@size(), 0.0) }
-  @scaled_eigenvalues(@deviations.map(deviation => deviation / unit))
-    .map(value => value * unit * unit)
+  widest = @deviations.max() else panic("a matrix has a variable")
+  @eigenvalues_in(widest).map(value => value * widest * widest)
 }
 
 // Works out how close the matrix is to degenerate. The rank is judged by the correlations, so
 // variables in very different units give a large condition number, but not a singular matrix.
 pub fn Covariance.conditioning(self) -> Conditioning {
-  largest = @eigenvalues()[0]
+  widest = @deviations.max() else panic("a matrix has a variable")
+  stretch = @eigenvalues_in(widest)[0]
+  largest = stretch * widest * widest
   varying = @deviations.map(deviation => if deviation > 0.0 { 1.0 } else { 0.0 })
   rank = conditioning.rank(@scaled_eigenvalues(varying))
   if rank < @size() { return conditioning.singular(largest, rank) }
 
+  narrowest = @deviations.min() else panic("a matrix has a variable")
+  squeeze = @inverse_stretch_in(narrowest)
+  smallest = narrowest * narrowest / squeeze
+
+  // This is largest / smallest, but stays right if one of those overflows or underflows.
+  span = widest / narrowest
+  condition_number = stretch * squeeze * span * span
+
   // If all the eigenvalues are equal, rounding could put the two in the wrong order.
-  conditioning.full_rank(largest, min(@smallest_eigenvalue(), largest), @factor)
+  conditioning.full_rank(largest, min(smallest, largest), max(condition_number, 1.0), @factor)
+}
+
+// The eigenvalues, with the deviations measured in this unit. It's 0 only if they all are.
+fn Covariance.eigenvalues_in(self, unit: F64) -> List<F64> {
+  if unit == 0.0 { return List.filled(@size(), 0.0) }
+  @scaled_eigenvalues(@deviations.map(deviation => deviation / unit))
 }
 
 // The eigenvalues that the matrix would have with these deviations.
@@ -83,15 +97,15 @@ fn Covariance.scaled_eigenvalues(self, scales: [F64]) -> List<F64> {
   conditioning.spectrum(matrix.build(rows.size, (i, j) => scales[i] * scales[j] * rows[i][j]))
 }
 
-// Finds it from the inverse's largest eigenvalue, which stays accurate whatever the units are.
-fn Covariance.smallest_eigenvalue(self) -> F64 {
-  unit = @deviations.min() else panic("a matrix has a variable")
+// The inverse's largest eigenvalue, with the deviations measured in this unit. Its reciprocal is
+// the smallest eigenvalue, which stays accurate this way however much the deviations differ.
+fn Covariance.inverse_stretch_in(self, unit: F64) -> F64 {
   var inverse = triangular.invert(@correlation.factor)
   for edit row in inverse {
     for k, deviation in @deviations { row[k] *= unit / deviation }
   }
 
-  unit * unit / conditioning.spectrum(matrix.times_transpose(inverse))[0]
+  conditioning.spectrum(matrix.times_transpose(inverse))[0]
 }
 
 // A subnormal variance has too few digits for a factor to reproduce it within tolerance.

@@ -103,6 +103,15 @@ test "units that span the whole range of a float still give the smallest eigenva
   expect summary.smallest_eigenvalue.is_near(0.64e-300, 1e-314)
 }
 
+test "the condition number is right even if an eigenvalue overflows or loses its digits" {
+  correlations = each(nearly_singular(2, 0.4), nearly_singular(2, 1e-14))
+  deviation = each(1.3e154, 1.5e-154)
+  expected = Covariance.from_deviations(correlations, [1.0, 1.0]).conditioning().condition_number
+  summary = Covariance.from_deviations(correlations, [deviation, deviation]).conditioning()
+  expect summary.rank == 2
+  expect summary.condition_number.is_near(expected, 1e-14 * expected)
+}
+
 test "a variable that doesn't vary lowers the rank" {
   summary = Covariance.of([[4.0, 0.0], [0.0, 0.0]]).conditioning()
   expect summary.rank == 1 and summary.largest_eigenvalue == 4.0
