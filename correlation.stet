@@ -17,6 +17,12 @@ pub type Correlation { pub readonly matrix: Rows, pub readonly factor: Rows }
     every entry in row { -1.0 <= entry <= 1.0 }
   }
   claim @factor.size == @matrix.size and is_lower_triangular(@factor)
+  // This one holds because `check_factor` tests it each time. The upper half follows by symmetry.
+  claim every i in 0..@matrix.size {
+    every j in 0..=i {
+      @matrix[i][j].is_near(matrix.product_entry(@factor, i, j), 1e-9)
+    }
+  }
 
 // The number of variables.
 pub fn Correlation.size(self) -> Size { @matrix.size }
@@ -98,11 +104,21 @@ fn exact_entries(rows: [List<F64>]) -> Rows {
 
 // No input should fail this. It's here so that a numerical bug can't return a wrong factor.
 fn check_factor(entries: [List<F64>], product: [List<F64>]) {
-  for i, row in entries {
-    for j, entry in row {
-      if not entry.is_near(product[i][j], factor_tolerance) {
-        panic("a factor doesn't reproduce its matrix")
-      }
+  if not is_reproduced(entries, product) { panic("a factor doesn't reproduce its matrix") }
+}
+
+fn is_reproduced(entries: [List<F64>], product: [List<F64>]) -> Bool {
+  claim if is_square(entries, entries.size) and is_square(product, entries.size) {
+    result == every i in 0..entries.size {
+      every j in 0..entries.size { entries[i][j].is_near(product[i][j], 1e-9) }
     }
   }
+
+  for i, row in entries {
+    for j, entry in row {
+      if not entry.is_near(product[i][j], factor_tolerance) { return false }
+    }
+  }
+
+  true
 }

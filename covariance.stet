@@ -100,12 +100,9 @@ fn Covariance.scaled_eigenvalues(self, scales: [F64]) -> List<F64> {
 // The inverse's largest eigenvalue, with the deviations measured in this unit. Its reciprocal is
 // the smallest eigenvalue, which stays accurate this way however much the deviations differ.
 fn Covariance.inverse_stretch_in(self, unit: F64) -> F64 {
-  var inverse = triangular.invert(@correlation.factor)
-  for edit row in inverse {
-    for k, deviation in @deviations { row[k] *= unit / deviation }
-  }
-
-  conditioning.spectrum(matrix.times_transpose(inverse))[0]
+  inverse = triangular.invert(@correlation.factor)
+  scaled = matrix.build(@size(), (i, k) => inverse[i][k] * (unit / @deviations[k]))
+  conditioning.spectrum(matrix.times_transpose(scaled))[0]
 }
 
 // A subnormal variance has too few digits for a factor to reproduce it within tolerance.

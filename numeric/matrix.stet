@@ -21,6 +21,13 @@ pub spec fn is_lower_triangular(rows: [List<F64>]) -> Bool {
   }
 }
 
+// Entry (i, j) of L Lᵀ, for a lower triangular L and j <= i. The terms that it leaves out are 0.
+pub spec fn product_entry(lower: [List<F64>], i: Int, j: Int) -> F64 {
+  require is_square(lower, lower.size), 0 <= j <= i < lower.size
+
+  dot(lower[i][..j + 1], lower[j][..j + 1])
+}
+
 pub fn zeros(size: Size) -> Rows { List.filled(size, List.filled(size, 0.0)) }
 
 // Builds a matrix from `entry(row, column)`.
@@ -30,16 +37,42 @@ pub fn build(size: Size, entry: fn(Int, Int) -> F64) -> Rows {
 
 // Returns L Lᵀ for a lower triangular L.
 pub simd fn times_transpose(lower: [List<F64>]) -> Rows {
+  proved require is_square(lower, lower.size)
+  claim is_square(result, lower.size)
+  claim every i in 0..lower.size {
+    every j in 0..=i { identical(result[i][j], product_entry(lower, i, j)) }
+  }
+
   var product = zeros(lower.size)
   for i, row in lower {
-    for j in 0..=i {
-      entry = math.dot(row[..j + 1], lower[j][..j + 1])
+    invariant is_square(product, lower.size)
+    invariant every k in 0..i {
+      every j in 0..=k { identical(product[k][j], product_entry(lower, k, j)) }
+    }
+
+    for j in 0..i + 1 {
+      invariant is_square(product, lower.size)
+      invariant every k in 0..i {
+        every m in 0..=k { identical(product[k][m], product_entry(lower, k, m)) }
+      }
+
+      invariant every m in 0..j { identical(product[i][m], product_entry(lower, i, m)) }
+
+      entry = dot(row[..j + 1], lower[j][..j + 1])
       product[i][j] = entry
       product[j][i] = entry
     }
   }
 
   product
+}
+
+// `math.dot` is inlined, so a proof can only tell that two calls agree if they go through this.
+pub simd fn dot(a: [F64], b: [F64]) -> F64 {
+  require a.size == b.size
+  claim never panics
+
+  math.dot(a, b)
 }
 
 // Adds `weight` times `other` to `row`.
