@@ -3,7 +3,7 @@
 import ./conditioning { Conditioning }
 import ./numeric/matrix { Rows, is_lower_triangular, is_square, is_symmetric }
 import ./problem { Problem }
-import ./reference
+import ./reference { has_sound_pairs, has_unit_diagonal, is_finite_square }
 
 // The most by which an entry of factor × factorᵀ may differ from the correlation that it stands
 // for.
@@ -42,6 +42,10 @@ pub fn Correlation.conditioning(self) -> Conditioning {
 // Checks a matrix of your own, to use it as a reference or to get its factor and conditioning.
 // Errors within `input_tolerance` are removed, by keeping the entries below the diagonal.
 pub fn Correlation.of(rows: [List<F64>]) -> Correlation fails Problem {
+  // A table that has the right form is refused only for a negative eigenvalue.
+  claim (succeeds or fails :not_positive_semidefinite(_))
+    == (is_finite_square(rows) and has_unit_diagonal(rows) and has_sound_pairs(rows))
+  claim if fails :not_positive_semidefinite(smallest) { smallest < -1e-10 }
   claim if succeeds { result.size() == rows.size and is_square(rows, rows.size) }
   claim if succeeds {
     every i in 0..rows.size {

@@ -19,10 +19,10 @@ internal fn checked_size(size: Int) -> Size {
 }
 
 internal fn check_square_and_finite(rows: [List<F64>]) fails Problem {
-  claim succeeds
-    == (rows.size > 0 and is_square(rows, rows.size) and every row in rows {
-      every entry in row { entry.is_finite() }
-    })
+  claim succeeds == is_finite_square(rows)
+  claim if fails {
+    fails :bad_size(_) or fails :not_square(_) or fails :not_finite(_, _)
+  }
 
   if rows.is_empty() { fail :bad_size(0) }
   for i, row in rows {
@@ -33,6 +33,8 @@ internal fn check_square_and_finite(rows: [List<F64>]) fails Problem {
 
 internal fn check_diagonal(rows: [List<F64>]) fails Problem {
   proved require is_square(rows, rows.size)
+  claim succeeds == has_unit_diagonal(rows)
+  claim if fails { fails :diagonal_not_one(_) }
 
   for i, row in rows {
     invariant every k in 0..i { rows[k][k].is_near(1.0, input_tolerance) }
@@ -44,6 +46,10 @@ internal fn check_diagonal(rows: [List<F64>]) fails Problem {
 // Checks that a square matrix is symmetric, and that each entry could be a correlation.
 internal fn check_pairs(rows: [List<F64>]) fails Problem {
   proved require is_square(rows, rows.size)
+  claim succeeds == has_sound_pairs(rows)
+  claim if fails {
+    fails :correlation_out_of_range(_, _) or fails :not_symmetric(_, _)
+  }
 
   for i, row in rows {
     invariant every k in 0..i {
@@ -61,6 +67,10 @@ internal fn check_pairs(rows: [List<F64>]) fails Problem {
 
 // Returns the triangular factor of a symmetric matrix with a unit diagonal, if it has one.
 internal fn factorize(entries: [List<F64>]) -> Rows fails Problem {
+  claim if fails {
+    fails :not_positive_semidefinite(smallest) and smallest < -1e-10
+  }
+
   if triangular.cholesky(entries, input_tolerance) is some(lower) { return lower }
 
   // The matrix is invalid, singular or nearly so, and only its eigenvalues can tell which.
@@ -82,6 +92,22 @@ internal fn factorize(entries: [List<F64>]) -> Rows fails Problem {
 // can be off by `input_tolerance`, but this is never negative for a valid matrix, beyond rounding.
 fn variance_along(entries: [List<F64>], direction: [F64]) -> F64 {
   math.exact_dot(direction, entries.map(row => math.exact_dot(row, direction)))
+}
+
+internal spec fn is_finite_square(rows: [List<F64>]) -> Bool {
+  rows.size > 0 and is_square(rows, rows.size) and every row in rows {
+    every entry in row { entry.is_finite() }
+  }
+}
+
+internal spec fn has_unit_diagonal(rows: [List<F64>]) -> Bool {
+  is_square(rows, rows.size) and every i in 0..rows.size { rows[i][i].is_near(1.0, 1e-10) }
+}
+
+internal spec fn has_sound_pairs(rows: [List<F64>]) -> Bool {
+  every i in 0..rows.size {
+    every j in 0..=i { is_sound_pair(rows, i, j) }
+  }
 }
 
 internal spec fn is_sound_pair(rows: [List<F64>], i: Int, j: Int) -> Bool {

@@ -50,6 +50,17 @@ test "another program's rounding is accepted and removed" {
   expect Correlation.of(equicorrelated(2, 1.0000000000000002)).matrix == [[1.0, 1.0], [1.0, 1.0]]
 }
 
+test "each kind of rounding error may be up to 1e-10 and no more" {
+  sign = each(-1.0, 1.0)
+  (close, far) = (sign * 0.9e-10, sign * 1.1e-10)
+  expect Correlation.of([[1.0, 0.5], [0.5, 1.0 + close]]).matrix == [[1.0, 0.5], [0.5, 1.0]]
+  expect Correlation.of([[1.0, 0.5], [0.5, 1.0 + far]]) fails :diagonal_not_one(1)
+  expect Correlation.of([[1.0, 0.5 + close], [0.5, 1.0]]).matrix == [[1.0, 0.5], [0.5, 1.0]]
+  expect Correlation.of([[1.0, 0.5 + far], [0.5, 1.0]]) fails :not_symmetric(1, 0)
+  expect Correlation.of(equicorrelated(2, sign + close)).matrix == equicorrelated(2, sign)
+  expect Correlation.of(equicorrelated(2, sign + far)) fails :correlation_out_of_range(1, 0)
+}
+
 test "a matrix of ones is valid, and has rank 1" {
   reference = Correlation.of(equicorrelated(each(1, 2, 3, 40), 1.0))
   expect_valid(reference)
