@@ -2,10 +2,10 @@
 
 import ./conditioning { Conditioning }
 import ./correlation { Correlation }
-import ./numeric/matrix { Rows, is_lower_triangular, is_symmetric }
+import ./numeric/matrix { Rows, is_lower_triangular, is_square, is_symmetric }
 import ./numeric/triangular
 import ./problem { Problem }
-import ./reference
+import ./reference { is_finite_square }
 
 // A covariance matrix and its lower triangular factor, with the standard deviations and the
 // correlations that it's made of. A variable may have a deviation of 0, and then its entries in
@@ -26,8 +26,28 @@ pub fn Covariance.size(self) -> Size { @matrix.size }
 // Checks a matrix of your own, to use it as a reference or to get its factor and conditioning. It's
 // judged by its correlations, so the units of its variables make no difference.
 pub fn Covariance.of(rows: [List<F64>]) -> Covariance fails Problem {
+  // A table that has the right form is refused only for a negative eigenvalue.
+  claim (succeeds or fails :not_positive_semidefinite(_)) == has_covariance_form(rows)
+  claim if fails :not_positive_semidefinite(smallest) { smallest < -1e-10 }
+  claim if succeeds {
+    result.matrix.size == rows.size and every i in 0..rows.size {
+      identical(result.deviations[i], deviation_in(rows, i))
+        and every j in 0..=i { identical(result.matrix[i][j], rows[i][j]) }
+    }
+  }
+
+  claim if succeeds {
+    every i in 0..rows.size {
+      every j in 0..i {
+        result.correlation.matrix[i][j] == correlation_in(rows, i, j).clamp(-1.0, 1.0)
+      }
+    }
+  }
+
   reference.check_square_and_finite(rows)
   for i, row in rows {
+    invariant every k in 0..i { rows[k][k] == 0.0 or is_normal(rows[k][k]) }
+
     if row[i] != 0.0 and not is_usable_variance(row[i]) { fail :bad_variance(i) }
   }
 
@@ -46,6 +66,23 @@ pub fn Covariance.of(rows: [List<F64>]) -> Covariance fails Problem {
 // Gives each variable of a correlation matrix a standard deviation.
 pub fn Covariance.from_deviations(correlations: Correlation, deviations: [F64]) -> Covariance
     fails Problem {
+  claim succeeds
+    == (deviations.size == correlations.matrix.size and every deviation in deviations {
+      deviation == 0.0 or (deviation > 0.0 and is_normal(deviation * deviation))
+    })
+
+  claim if succeeds {
+    identical(result.correlation, correlations) and identical(result.deviations[..], deviations)
+  }
+
+  claim if succeeds {
+    every i in 0..deviations.size {
+      every j in 0..=i {
+        identical(result.matrix[i][j], deviations[i] * deviations[j] * correlations.matrix[i][j])
+      }
+    }
+  }
+
   size = correlations.size()
   if deviations.size != size { fail :wrong_count(deviations.size, size) }
   for i, deviation in deviations {
@@ -121,4 +158,32 @@ fn assemble(rows: [List<F64>], take correlations: Correlation, deviations: [F64]
     deviations: copy deviations,
     correlation: correlations,
   }
+}
+
+// Whether a table has what a covariance matrix needs, apart from having no negative eigenvalue.
+spec fn has_covariance_form(rows: [List<F64>]) -> Bool {
+  is_finite_square(rows)
+    and (every i in 0..rows.size { rows[i][i] == 0.0 or is_normal(rows[i][i]) })
+    and every i in 0..rows.size {
+      every j in 0..i {
+        correlation_in(rows, i, j).abs() <= 1.0 + 1e-10
+          and correlation_in(rows, i, j).is_near(correlation_in(rows, j, i), 1e-10)
+      }
+    }
+}
+
+// Whether it's positive and finite, with all of a float's digits.
+spec fn is_normal(x: F64) -> Bool { 2.2250738585072014e-308 <= x <= 1.7976931348623157e308 }
+
+spec fn deviation_in(rows: [List<F64>], i: Int) -> F64 {
+  require is_square(rows, rows.size), 0 <= i < rows.size
+
+  rows[i][i].abs().sqrt()
+}
+
+spec fn correlation_in(rows: [List<F64>], i: Int, j: Int) -> F64 {
+  require is_square(rows, rows.size), 0 <= i < rows.size, 0 <= j < rows.size
+
+  if rows[i][j] == 0.0 { return 0.0 }
+  rows[i][j] / (deviation_in(rows, i) * deviation_in(rows, j))
 }

@@ -36,6 +36,30 @@ test "each kind of invalid covariance matrix is reported" {
   expect Covariance.of([[0.0, 1e-9], [0.0, 9.0]]) fails :not_symmetric(1, 0)
 }
 
+test "rounding errors are judged as correlations, and the entries below the diagonal are kept" {
+  unit = each(1e-150, 1.0, 1e150)
+  (first, second, scale) = (4.0 * unit, 25.0 * unit, 10.0 * unit)
+  (close, far) = (0.9e-10 * scale, 1.1e-10 * scale)
+  entry = each(0.6, -0.6) * scale
+  expect Covariance.of([[first, entry + close], [entry, second]]).matrix
+    == [[first, entry], [entry, second]]
+  expect Covariance.of([[first, entry + far], [entry, second]]) fails :not_symmetric(1, 0)
+
+  edge = Covariance.of([[first, scale + close], [scale + close, second]])
+  expect edge.matrix[1][0] == scale + close and edge.correlation.matrix[1][0] == 1.0
+  beyond: List<List<F64>> = [[first, scale + far], [scale + far, second]]
+  expect Covariance.of(beyond) fails :correlation_out_of_range(1, 0)
+}
+
+test "a variance may be the smallest or the largest normal float" {
+  variance = each(F64.smallest_normal(), F64.max_value())
+  given = Covariance.of([[variance, 0.5 * variance], [0.5 * variance, variance]])
+  expect given.matrix[0] == [variance, 0.5 * variance]
+  expect given.correlation.matrix[0][1].is_near(0.5, 1e-15)
+  expect given.conditioning().condition_number.is_near(3.0, 1e-14)
+  expect Covariance.of([[F64.smallest_normal() * (1.0 - F64.epsilon())]]) fails :bad_variance(0)
+}
+
 test "small units don't hide an invalid matrix" {
   expect Covariance.of([[1e-20, 1e-21], [5e-21, 1e-20]]) fails :not_symmetric(1, 0)
   rows = equicorrelated(3, -0.75).map(row => row.map(entry => entry * 1e-20))
