@@ -19,6 +19,20 @@ pub type Covariance {
   claim is_symmetric(@matrix)
   claim @factor.size == @matrix.size and is_lower_triangular(@factor)
   claim @deviations.size == @matrix.size and @correlation.size() == @matrix.size
+  claim every deviation in @deviations { deviation >= 0.0 }
+  // The factor is the correlation's, which has been checked, with each row scaled. So it reproduces
+  // the matrix as long as that's the correlation scaled too, which `assemble` tests each time.
+  // Multiplying it out again would take cubic time, where `from_deviations` takes quadratic.
+  claim every i in 0..@matrix.size {
+    every j in 0..=i {
+      identical(@factor[i][j], @deviations[i] * @correlation.factor[i][j])
+    }
+  }
+  claim every i in 0..@matrix.size {
+    every j in 0..=i {
+      is_scaled(@matrix[i][j], @correlation.matrix[i][j], @deviations[i] * @deviations[j])
+    }
+  }
 
 // The number of variables.
 pub fn Covariance.size(self) -> Size { @matrix.size }
@@ -149,6 +163,12 @@ fn is_usable_variance(variance: F64) -> Bool {
 
 fn assemble(rows: [List<F64>], take correlations: Correlation, deviations: [F64]) -> Covariance {
   require correlations.size() == rows.size, deviations.size == rows.size
+  proved require is_square(rows, rows.size), every deviation in deviations { deviation >= 0.0 }
+
+  // No input should fail this. It's here so that a numerical bug can't return a wrong factor.
+  if not entries_agree(rows, correlations.matrix, deviations) {
+    panic("a covariance doesn't agree with its correlation")
+  }
 
   Covariance {
     matrix: matrix.build(rows.size, (i, j) => rows[max(i, j)][min(i, j)]),
@@ -158,6 +178,42 @@ fn assemble(rows: [List<F64>], take correlations: Correlation, deviations: [F64]
     deviations: copy deviations,
     correlation: correlations,
   }
+}
+
+// Reads only the entries that are kept. One whose correlation was limited to -1 to 1 may be off by
+// `input_tolerance`, and as much again leaves room for rounding.
+fn entries_agree(rows: [List<F64>], correlations: [List<F64>], deviations: [F64]) -> Bool {
+  proved require is_square(rows, deviations.size), is_square(correlations, deviations.size)
+  claim result == every i in 0..rows.size {
+    every j in 0..=i {
+      is_scaled(rows[i][j], correlations[i][j], deviations[i] * deviations[j])
+    }
+  }
+
+  for i, row in rows {
+    invariant every k in 0..i {
+      every j in 0..=k {
+        is_scaled(rows[k][j], correlations[k][j], deviations[k] * deviations[j])
+      }
+    }
+
+    for j in 0..i + 1 {
+      invariant every k in 0..j {
+        is_scaled(rows[i][k], correlations[i][k], deviations[i] * deviations[k])
+      }
+
+      scale = deviations[i] * deviations[j]
+      tolerance = 2.0 * reference.input_tolerance * scale
+      if not row[j].is_near(scale * correlations[i][j], tolerance) { return false }
+    }
+  }
+
+  true
+}
+
+// Whether a covariance is this correlation times `scale`, the product of its two deviations.
+spec fn is_scaled(entry: F64, level: F64, scale: F64) -> Bool {
+  entry.is_near(scale * level, 2e-10 * scale)
 }
 
 // Whether a table has what a covariance matrix needs, apart from having no negative eigenvalue.

@@ -23,15 +23,16 @@ pub fn expect_valid(drawn: Correlation, tolerance: F64 = 1e-13) {
   }
 }
 
-pub fn expect_valid_covariance(drawn: Covariance) {
-  expect_valid(drawn.correlation)
+pub fn expect_valid_covariance(drawn: Covariance, tolerance: F64 = 1e-13) {
+  expect_valid(drawn.correlation, tolerance)
   for i, row in drawn.matrix {
+    expect drawn.factor[i][i] >= 0.0
     for j, entry in row {
       scale = drawn.deviations[i] * drawn.deviations[j]
       expect entry.is_finite() and entry.bits() == drawn.matrix[j][i].bits()
-      expect entry.is_near(scale * drawn.correlation.matrix[i][j], 1e-13 * scale)
+      expect entry.is_near(scale * drawn.correlation.matrix[i][j], tolerance * scale)
       expect j <= i or drawn.factor[i][j] == 0.0
-      expect math.exact_dot(drawn.factor[i], drawn.factor[j]).is_near(entry, 1e-13 * scale)
+      expect math.exact_dot(drawn.factor[i], drawn.factor[j]).is_near(entry, tolerance * scale)
     }
   }
 }

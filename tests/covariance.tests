@@ -51,6 +51,27 @@ test "rounding errors are judged as correlations, and the entries below the diag
   expect Covariance.of(beyond) fails :correlation_out_of_range(1, 0)
 }
 
+// These are the tables that come closest to failing the checks on a factor.
+test "a singular table that's off by nearly the tolerance gets a factor, in any units" (
+  seed: Int,
+  size: SmallSize,
+  degrees: SmallSize,
+) {
+  var rng = random.new(seed)
+  choices = [0.0, 1.5e-154, 1e-4, 1.0, 3e5, 1.3e154]
+  deviations = List.filled_by(size, _ => choices[rng.below(choices.size)])
+  exact = corrgen.draw_near(edit rng, corrgen.draw_even(edit rng, size), degrees).matrix
+
+  // Inflating the correlations takes each eigenvalue of 0 to -0.99e-10.
+  rows = List.filled_by(size, i => List.filled_by(size, j => {
+    deviations[i] * deviations[j] * if i == j { 1.0 } else { exact[i][j] * (1.0 + 0.99e-10) }
+  }))
+
+  given = Covariance.of(rows)
+  expect given.matrix == rows
+  expect_valid_covariance(given, 2e-10)
+}
+
 test "a variance may be the smallest or the largest normal float" {
   variance = each(F64.smallest_normal(), F64.max_value())
   given = Covariance.of([[variance, 0.5 * variance], [0.5 * variance, variance]])
