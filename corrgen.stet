@@ -32,6 +32,9 @@ pub const input_tolerance = reference.input_tolerance
 
 // Draws a matrix so that every valid one of this size is equally likely.
 pub fn draw_even(edit rng: Rng, size: Int) -> Correlation fails Problem {
+  claim succeeds == (1 <= size <= 1 << 24)
+  claim if fails { identical(rng, old rng) } else { result.size() == size }
+
   draw_lkj(edit rng, size, 1.0)
 }
 
@@ -123,6 +126,8 @@ pub fn block_diagonal(groups: [Correlation]) -> Correlation fails Problem {
 pub fn draw_covariance_near(edit rng: Rng, center: Covariance, degrees: Int) -> Covariance
     fails Problem {
   claim if degrees < 1 { fails and identical(rng, old rng) }
+  claim (succeeds or fails :bad_variance(_)) == (degrees >= 1)
+  claim if succeeds { result.matrix.size == center.matrix.size }
 
   scale_up(sample_factor(edit rng, center.correlation, degrees), center.deviations)
 }
@@ -132,6 +137,10 @@ pub fn draw_covariance_near(edit rng: Rng, center: Covariance, degrees: Int) -> 
 pub fn draw_covariance_with_eigenvalues(edit rng: Rng, eigenvalues: [F64]) -> Covariance
     fails Problem {
   claim if eigenvalues.any(value => value < 0.0) { fails and identical(rng, old rng) }
+  claim (succeeds or fails :bad_variance(_))
+    == (eigenvalues.size > 0 and eigenvalues.all(value => value >= 0.0 and value.is_finite()))
+  claim if fails { fails :bad_variance(_) or identical(rng, old rng) }
+  claim if succeeds { result.matrix.size == eigenvalues.size }
 
   spectrum.check_eigenvalues(eigenvalues)
   lower = triangular.from_square(spectrum.random_root(edit rng, eigenvalues))
@@ -140,7 +149,11 @@ pub fn draw_covariance_with_eigenvalues(edit rng: Rng, eigenvalues: [F64]) -> Co
 
 // Makes the covariance matrix whose factor is `lower`, with each row multiplied by its scale.
 fn scale_up(lower: [List<F64>], scales: [F64]) -> Covariance {
+  proved require scales.size == lower.size, every scale in scales { scale >= 0.0 }
+  claim if succeeds { result.matrix.size == lower.size } else { fails Problem.bad_variance(_) }
+
   deviations = List.filled_by(lower.size, i => scales[i] * matrix.length(lower[i]))
+  prove every i in 0..lower.size { not (deviations[i] < 0.0) }
   Covariance.from_deviations(correlation.from_factor(lower), deviations)
 }
 

@@ -85,6 +85,10 @@ pub fn Covariance.from_deviations(correlations: Correlation, deviations: [F64]) 
       deviation == 0.0 or (deviation > 0.0 and is_normal(deviation * deviation))
     })
 
+  claim if deviations.size == correlations.matrix.size and not deviations.any(x => x < 0.0) {
+    succeeds or fails :bad_variance(_)
+  }
+
   claim if succeeds {
     identical(result.correlation, correlations) and identical(result.deviations[..], deviations)
   }

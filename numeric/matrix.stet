@@ -84,8 +84,15 @@ pub inline fn add_scaled(edit row: [F64], weight: F64, other: [F64]) {
 
 // The Euclidean length, even of a row whose squares would overflow or underflow.
 pub fn length(row: [F64]) -> F64 {
+  claim not (result < 0.0)
+
   var largest = 0.0
-  for x in row { largest = max(largest, x.abs()) }
+  for x in row {
+    invariant not (largest < 0.0)
+
+    largest = max(largest, x.abs())
+  }
+
   if largest == 0.0 { return 0.0 }
   largest * math.sum_of(row, x => (x / largest) * (x / largest)).sqrt()
 }
