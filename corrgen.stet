@@ -105,7 +105,12 @@ pub fn draw_with_eigenvalues(edit rng: Rng, eigenvalues: [F64]) -> Correlation f
 // `draw_near`, which saves checking it each time.
 pub fn draw_in_blocks(edit rng: Rng, sizes: [Int], levels: [List<F64>], degrees: Int) -> Correlation
     fails Problem {
-  claim if fails { identical(rng, old rng) }
+  claim if fails { identical(rng, old rng) } else { result.size() == sizes.sum() }
+  claim if degrees < 1 or not blocks.has_pattern_form(sizes, levels) {
+    fails
+  } else {
+    succeeds or fails :not_positive_semidefinite(_)
+  }
 
   draw_near(edit rng, block_pattern(sizes, levels), degrees)
 }
@@ -113,6 +118,9 @@ pub fn draw_in_blocks(edit rng: Rng, sizes: [Int], levels: [List<F64>], degrees:
 // Returns the exact pattern for blocks of these sizes. Two variables in blocks a and b have the
 // correlation `levels[a][b]`, so the diagonal of `levels` has the correlation inside each block.
 pub fn block_pattern(sizes: [Int], levels: [List<F64>]) -> Correlation fails Problem {
+  claim (succeeds or fails :not_positive_semidefinite(_)) == blocks.has_pattern_form(sizes, levels)
+  claim if succeeds { blocks.has_levels(result.matrix, sizes, levels) }
+
   blocks.pattern(sizes, levels)
 }
 

@@ -18,6 +18,17 @@ test "a pattern has each level in its place" {
   ]
 }
 
+test "a pattern of three blocks may have one of a single variable" {
+  three: List<List<F64>> = [[0.5, 0.1, -0.2], [0.1, -1.0, 0.3], [-0.2, 0.3, 0.6]]
+  expect corrgen.block_pattern([2, 1, 2], three).matrix == [
+    [1.0, 0.5, 0.1, -0.2, -0.2],
+    [0.5, 1.0, 0.1, -0.2, -0.2],
+    [0.1, 0.1, 1.0, 0.3, 0.3],
+    [-0.2, -0.2, 0.3, 1.0, 0.6],
+    [-0.2, -0.2, 0.3, 0.6, 1.0],
+  ]
+}
+
 test "a draw stays near its levels" (seed: Int, first: SmallSize, second: SmallSize) {
   var rng = random.new(seed)
   drawn = corrgen.draw_in_blocks(edit rng, [first, second], levels, 10_000)
@@ -87,6 +98,13 @@ test "bad blocks are reported by their place in the levels" {
   expect corrgen.block_pattern([], []) fails :bad_size(0)
   expect corrgen.block_pattern([2, 0], levels) fails :bad_size(0)
   expect corrgen.block_pattern([Int.max_value(), 1], levels) fails :bad_size(_)
+  expect corrgen.block_pattern([1 << 24, 1], levels) fails :bad_size(16_777_217)
+  expect corrgen.block_pattern([3, 3], [[0.5, 0.1], [0.1]]) fails :not_square(1)
+  expect corrgen.block_pattern([3, 3], [[0.5, F64.nan()], [0.1, 0.5]]) fails :not_finite(0, 1)
+  expect corrgen.block_pattern([3, 1], [[0.5, 0.1], [0.1, 1.5]]) fails :correlation_out_of_range(
+    1,
+    1,
+  )
   expect corrgen.block_pattern([2, 2, 2], levels) fails :wrong_count(2, 3)
   expect corrgen.block_pattern([3, 3], [[0.5, 0.1], [0.2, 0.5]]) fails :not_symmetric(1, 0)
   expect corrgen.block_pattern([3, 3], [[0.5, 0.1], [0.1, 1.5]]) fails :correlation_out_of_range(
