@@ -1,6 +1,6 @@
 // Correlation matrices whose variables come in groups.
 
-import ./correlation { Correlation }
+import ./correlation { Correlation, is_exact_up_to }
 import ./numeric/matrix { is_square }
 import ./problem { Problem }
 import ./reference { has_sound_pairs, is_finite_square }
@@ -68,11 +68,42 @@ fn block_of_each(sizes: [Int]) -> List<Int> fails Problem {
 }
 
 internal fn independent(blocks: [Correlation]) -> Correlation fails Problem {
+  claim succeeds == (1 <= variable_count(blocks) <= 1 << 24)
+  claim if succeeds { has_groups(result.matrix, blocks) }
+
   size = reference.checked_size(blocks.sum(block => block.size()))
   var entries = matrix.zeros(size), factor = matrix.zeros(size), start = 0
-  for block in blocks {
+  for at, block in blocks {
+    invariant start == variable_count(blocks[..at])
+    invariant is_square(entries, size)
+    invariant every k in 0..at {
+      has_group(entries, blocks[k].matrix, variable_count(blocks[..k]))
+    }
+
+    invariant every k in 0..at { variable_count(blocks[..k]) + blocks[k].matrix.size <= start }
+    invariant is_exact_up_to(entries, start)
+    invariant every i in 0..start {
+      every j in start..size { entries[i][j] == 0.0 }
+    }
+
+    invariant every i in start..size {
+      every j in 0..size { entries[i][j] == 0.0 }
+    }
+
     end = start + block.size()
+    spec before = entries
     for i in 0..block.size() {
+      invariant is_square(entries, size)
+      invariant every k in 0..size {
+        if k < start or k >= start + i { identical(entries[k], before[k]) }
+      }
+
+      invariant every k in start..start + i {
+        every j in 0..size {
+          entries[k][j] == if start <= j < end { block.matrix[k - start][j - start] } else { 0.0 }
+        }
+      }
+
       entries[start + i][start..end].copy_from(block.matrix[i])
       factor[start + i][start..end].copy_from(block.factor[i])
     }
@@ -113,4 +144,29 @@ internal spec fn has_levels(rows: [List<F64>], sizes: [Int], levels: [List<F64>]
 // Blocks take their variables in order.
 spec fn is_in_block(sizes: [Int], block: Int, variable: Int) -> Bool {
   0 <= block < sizes.size and 0 <= variable - sizes[..block].sum() < sizes[block]
+}
+
+internal spec fn variable_count(groups: [Correlation]) -> Int {
+  groups.sum(group => group.matrix.size)
+}
+
+// Whether the rows are those of each group in turn.
+internal spec fn has_groups(rows: [List<F64>], groups: [Correlation]) -> Bool {
+  rows.size == variable_count(groups) and every k in 0..groups.size {
+    has_group(rows, groups[k].matrix, variable_count(groups[..k]))
+  }
+}
+
+// Whether the rows from `start` on have the group on the diagonal, and zeros on either side of it.
+spec fn has_group(rows: [List<F64>], group: [List<F64>], start: Int) -> Bool {
+  end = start + group.size
+  is_square(rows, rows.size)
+    and is_square(group, group.size)
+    and 0 <= start
+    and end <= rows.size
+    and every i in start..end {
+      every j in 0..rows.size {
+        rows[i][j] == if start <= j < end { group[i - start][j - start] } else { 0.0 }
+      }
+    }
 }

@@ -65,6 +65,13 @@ pub fn Correlation.of(rows: [List<F64>]) -> Correlation fails Problem {
 
 // Pairs a matrix with the lower triangular factor that was found for it.
 internal fn from_entries_and_factor(rows: [List<F64>], lower: [List<F64>]) -> Correlation {
+  claim result.matrix.size == rows.size
+  claim if is_exact_up_to(rows, rows.size) {
+    every i in 0..rows.size {
+      every j in 0..rows.size { result.matrix[i][j] == rows[i][j] }
+    }
+  }
+
   entries = exact_entries(rows)
   factor = lower_triangle(lower, rows.size)
   check_factor(entries, matrix.times_transpose(factor))
@@ -125,4 +132,12 @@ fn is_reproduced(entries: [List<F64>], product: [List<F64>]) -> Bool {
   }
 
   true
+}
+
+// Whether the first `count` rows have none of the errors that `exact_entries` removes.
+internal spec fn is_exact_up_to(rows: [List<F64>], count: Int) -> Bool {
+  is_square(rows, rows.size) and count <= rows.size and every i in 0..count {
+    rows[i][i] == 1.0
+      and every j in 0..count { -1.0 <= rows[i][j] <= 1.0 and rows[i][j] == rows[j][i] }
+  }
 }

@@ -126,6 +126,9 @@ pub fn block_pattern(sizes: [Int], levels: [List<F64>]) -> Correlation fails Pro
 
 // Puts matrices along the diagonal, with exact zeros between one and another.
 pub fn block_diagonal(groups: [Correlation]) -> Correlation fails Problem {
+  claim succeeds == (1 <= blocks.variable_count(groups) <= 1 << 24)
+  claim if succeeds { blocks.has_groups(result.matrix, groups) }
+
   blocks.independent(groups)
 }
 

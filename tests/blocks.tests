@@ -127,4 +127,30 @@ test "independent blocks keep their entries, with exact zeros between them" (
       + groups[1].matrix.map(row => List.filled(first, 0.0) + row)
 }
 
+test "any number of independent blocks keep their factors and their ranks" (
+  seed: Int,
+  count: SmallSize,
+) {
+  var rng = random.new(seed)
+  groups = List.filled_by(count, _ => {
+    center = corrgen.draw_lkj(edit rng, rng.between(1, 4), 5.0)
+    corrgen.draw_near(edit rng, center, [1, 50][rng.below(2)])
+  })
+
+  joined = corrgen.block_diagonal(groups)
+  expect_valid(joined)
+  expect joined.conditioning().rank == groups.sum(group => group.conditioning().rank)
+  var start = 0
+  for group in groups {
+    (left, right) =
+      (List.filled(start, 0.0), List.filled(joined.size() - start - group.size(), 0.0))
+    for i in 0..group.size() {
+      expect joined.matrix[start + i] == left + group.matrix[i] + right
+      expect joined.factor[start + i] == left + group.factor[i] + right
+    }
+
+    start += group.size()
+  }
+}
+
 expect corrgen.block_diagonal([]) fails :bad_size(0)
