@@ -51,15 +51,6 @@ fn block_of_each(sizes: [Int]) -> List<Int> fails Problem {
   for block, size in sizes {
     invariant block_of.size == sizes[..block].sum()
     invariant every earlier in block_of { 0 <= earlier < block }
-    invariant every i in 0..block_of.size {
-      every j in 0..i { block_of[j] <= block_of[i] }
-    }
-
-    invariant every earlier in 0..block {
-      every i: Int {
-        if is_in_block(sizes, earlier, i) { 0 <= i < block_of.size and block_of[i] == earlier }
-      }
-    }
 
     block_of.grow_by(size, block)
   }

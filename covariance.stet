@@ -73,7 +73,18 @@ pub fn Covariance.of(rows: [List<F64>]) -> Covariance fails Problem {
     if rows[i][j] == 0.0 { 0.0 } else { rows[i][j] / (deviations[i] * deviations[j]) }
   })
 
+  // The checks on `scaled` are thus the ones that the claims describe.
+  prove every i in 0..rows.size {
+    every j in 0..i {
+      identical(scaled[i][j], correlation_in(rows, i, j))
+        and identical(scaled[j][i], correlation_in(rows, j, i))
+    }
+  }
+
   reference.check_pairs(scaled)
+
+  // This step keeps the search for the first claim short.
+  prove has_covariance_form(rows) and is_finite_square(scaled)
   assemble(rows, Correlation.of(scaled), deviations)
 }
 
@@ -195,12 +206,6 @@ fn entries_agree(rows: [List<F64>], correlations: [List<F64>], deviations: [F64]
   }
 
   for i, row in rows {
-    invariant every k in 0..i {
-      every j in 0..=k {
-        is_scaled(rows[k][j], correlations[k][j], deviations[k] * deviations[j])
-      }
-    }
-
     for j in 0..i + 1 {
       invariant every k in 0..j {
         is_scaled(rows[i][k], correlations[i][k], deviations[i] * deviations[k])

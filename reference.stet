@@ -37,8 +37,6 @@ internal fn check_diagonal(rows: [List<F64>]) fails Problem {
   claim if fails { fails :diagonal_not_one(_) }
 
   for i, row in rows {
-    invariant every k in 0..i { rows[k][k].is_near(1.0, input_tolerance) }
-
     if not row[i].is_near(1.0, input_tolerance) { fail :diagonal_not_one(i) }
   }
 }
@@ -52,10 +50,6 @@ internal fn check_pairs(rows: [List<F64>]) fails Problem {
   }
 
   for i, row in rows {
-    invariant every k in 0..i {
-      every j in 0..=k { is_sound_pair(rows, k, j) }
-    }
-
     for j in 0..i + 1 {
       invariant every k in 0..j { is_sound_pair(rows, i, k) }
 

@@ -45,17 +45,12 @@ pub simd fn times_transpose(lower: [List<F64>]) -> Rows {
 
   var product = zeros(lower.size)
   for i, row in lower {
-    invariant is_square(product, lower.size)
     invariant every k in 0..i {
       every j in 0..=k { identical(product[k][j], product_entry(lower, k, j)) }
     }
 
     for j in 0..i + 1 {
       invariant is_square(product, lower.size)
-      invariant every k in 0..i {
-        every m in 0..=k { identical(product[k][m], product_entry(lower, k, m)) }
-      }
-
       invariant every m in 0..j { identical(product[i][m], product_entry(lower, i, m)) }
 
       entry = dot(row[..j + 1], lower[j][..j + 1])
