@@ -112,6 +112,13 @@ test "the condition number is right even if an eigenvalue overflows or loses its
   expect summary.condition_number.is_near(expected, 1e-14 * expected)
 }
 
+test "a covariance matrix has its eigenvalues, though its variances are 0 or far apart" {
+  expect Covariance.of([[0.0, 0.0], [0.0, 0.0]]).eigenvalues() == [0.0, 0.0]
+  expect Covariance.of([[0.0, 0.0], [0.0, 4.0]]).eigenvalues() == [4.0, 0.0]
+  found = Covariance.of([[1e-300, 0.0], [0.0, 1e300]]).eigenvalues()
+  expect found[0].is_near(1e300, 1e285) and found[1] == 0.0
+}
+
 test "a variable that doesn't vary lowers the rank" {
   summary = Covariance.of([[4.0, 0.0], [0.0, 0.0]]).conditioning()
   expect summary.rank == 1 and summary.largest_eigenvalue == 4.0
