@@ -3,7 +3,7 @@
 ## Open questions about the spec
 - **What is "a block structure"?** It's read as groups of variables, with a chosen correlation inside each group and between each pair of groups, and sampling noise around those levels.
 - **Are singular matrices valid?** They are here. The spec refuses only negative eigenvalues, so a zero is allowed, and so is a singular reference.
-- **What is the tolerance?** The spec gives none. A factor reproduces each correlation within 1e-9, and input may be off by 1e-10, which allows for another program's rounding but not for a table rounded for print.
+- **What is the tolerance?** The spec gives none. A factor reproduces each correlation within 1e-9, and each covariance within about 1.2e-9 of the product of its two deviations. Input may be off by 1e-10, which allows for another program's rounding but not for a table rounded for print.
 
 ## Rules that must always hold
 1. Every correlation matrix is exactly symmetric, has exact ones on its diagonal, and has no entry outside -1 to 1.

@@ -57,16 +57,38 @@ Time grows with the cube of the size. On one core, a draw takes about 2 µs for 
 
 ## What's proved
 These hold for every call that returns. It isn't proved that a call never panics, or that it ends.
-- Every correlation matrix is exactly symmetric, has exact ones on its diagonal, and has no entry outside -1 to 1. Every covariance matrix is exactly symmetric. Each has a lower triangular factor of its own size.
-- `draw_with_eigenvalues` refuses a list exactly when it's empty, has a value that's negative or isn't finite, or has a mean more than 1e-10 from 1. `draw_covariance_with_eigenvalues` refuses a negative value too.
-- A table that `Correlation.of` accepts is square, and within 1e-10 of being symmetric, of having a unit diagonal and of being in range. Its entries below the diagonal are kept, once limited to -1 to 1.
-- When `draw_lkj`, `draw_near`, `draw_with_eigenvalues` or `draw_in_blocks` refuses a request, it has used no random numbers.
+
+**Every matrix**
+- A correlation matrix is exactly symmetric, has exact ones on its diagonal, and has no entry outside -1 to 1. A covariance matrix is exactly symmetric. Each has a lower triangular factor of its own size.
+- A covariance matrix's factor is the factor of its `correlation`, with each row multiplied by its deviation. No deviation is negative.
+
+**Your own matrices**
+- `Correlation.of` accepts only a table that's square, finite and not empty, and within 1e-10 of being symmetric, of having a unit diagonal and of being in range. Its entries below the diagonal are kept, once limited to -1 to 1.
+- `Covariance.of` accepts only a table that's square, finite and not empty, whose variances are 0 or between about 2.2e-308 and 1.8e308, and whose correlations are within 1e-10 of being symmetric and in range. Its entries on and below the diagonal are kept exactly. Its `deviations` are the roots of its variances, and its `correlation` has each entry divided by its two deviations, once limited to -1 to 1.
+- Either one refuses such a table only as `not_positive_semidefinite`, with a number below -1e-10. That this number is the smallest eigenvalue is only tested.
+- `Covariance.from_deviations` succeeds exactly when there's a deviation for each variable, and each is 0, or positive with a square in the range above. It keeps the correlations and the deviations, and each entry is a correlation times its two deviations.
+
+**Blocks**
+- In a `block_pattern`, each pair of variables has the level of its two blocks, once limited to -1 to 1. The levels must be finite, have a row and a column for each block, and be within 1e-10 of being symmetric and in range. No block may be empty, and there may be from 1 to 2^24 variables in all. Such a request is refused only as `not_positive_semidefinite`, and any other is always refused.
+- `block_diagonal` keeps each group's entries, in order, with exact zeros between groups. It succeeds exactly when they have from 1 to 2^24 variables in all.
+
+**Draws**
+- Each draw has the size that was asked for.
+- `draw_with_eigenvalues` refuses a list exactly when it's empty, has a value that's negative or isn't finite, or has a mean more than 1e-10 from 1. `draw_covariance_with_eigenvalues` refuses the same lists, except that any mean will do.
+- `draw_even`, `draw_lkj` and `draw_near` refuse exactly a size outside 1 to 2^24, a concentration that isn't positive and finite, or degrees below 1. `draw_covariance_near` and `draw_in_blocks` refuse such degrees too, and `draw_in_blocks` has the rules of `block_pattern` for its sizes and levels.
+- A covariance draw can fail in only one other way, which is `bad_variance`. Apart from that, a draw that fails has used no random numbers.
+
+**The summary**
+- The step that clears noise from a list of eigenvalues turns those of at most 8 √size × 2^-52 times the first into 0, and keeps the others. Finding and sorting them is only tested.
 
 ## What's checked on every call
-The factor of a correlation matrix is multiplied out, and must reproduce each entry within 1e-9. If it didn't, the call would panic. A drawn matrix's error is usually below 1e-15.
+If one of these checks failed, the call would panic. It's proved that no matrix gets past them, and with these tolerances.
+- The factor of a correlation matrix is multiplied out, and must reproduce each entry within 1e-9. The products come from `math.dot`, which is only tested. A drawn matrix's error is usually below 1e-15.
+- Each entry of a covariance matrix must be its correlation times its two deviations, within 2e-10 of the product of those deviations. Since its factor is that correlation's checked factor, scaled, it reproduces the entry within about 1.2e-9 of that product. That last step is ordinary algebra and is tested, but isn't proved: the scaled factor isn't multiplied out again.
 
 ## What's only tested
-- That a reference is accepted just when it has no negative eigenvalue, and all the other checks on a covariance matrix.
-- That the draws have the right distributions. Even ones are compared with rejection sampling, and Wishart ones with simulated data.
-- That a draw has the eigenvalues or the blocks that were chosen, and that the summary of its conditioning is right.
-- That a covariance matrix's factor reproduces it, relative to the two deviations of each entry.
+- That a reference or a block pattern is accepted just when it has no eigenvalue below -1e-10.
+- That the draws have the right distributions. Even ones are compared with rejection sampling, those near a reference or in blocks with simulated data, and covariances with chosen eigenvalues with a plain rotation. Correlations with chosen eigenvalues are tested to favor no pair of variables and no sign.
+- That a draw has the eigenvalues that were chosen, and that the summary of its conditioning is right. Both are compared with Jacobi's method.
+- That a factor has no negative entry on its diagonal.
+- That a refusal names the right place, and that `bad_variance` spares a draw whose variances are in range.
