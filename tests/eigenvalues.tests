@@ -34,6 +34,17 @@ test "eigenvalues may cluster just under 1" {
   expect_chosen_eigenvalues(1, [:almost, :zero, :small, :zero, :two, :two, :one, :two, :almost])
 }
 
+// When equal values are added one at a time, each rounds the total in the same direction.
+test "hundreds of equal eigenvalues are kept, to a few roundings for each variable" {
+  size = 500
+  (count, high, low) = each((499, 500.0 / 499.0, 0.0), (250, 1.1, 0.9), (1, 150.7, 0.7))
+  chosen = List.filled_by(size, k => if k < count { high } else { low })
+  var rng = random.new(1)
+  for k, value in corrgen.draw_with_eigenvalues(edit rng, chosen).eigenvalues() {
+    expect value.is_near(chosen[k], 4.0 * F64(size) * F64.epsilon())
+  }
+}
+
 test "the summary shows the conditioning that was chosen" {
   var rng = random.new(1)
   summary = corrgen.draw_with_eigenvalues(edit rng, [1e-6, 2.0, 1.0 - 1e-6]).conditioning()
