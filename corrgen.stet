@@ -6,6 +6,7 @@
 
 pub module
 
+import math
 import random { Rng }
 import ./blocks
 import ./conditioning
@@ -85,11 +86,13 @@ pub fn draw_with_eigenvalues(edit rng: Rng, eigenvalues: [F64]) -> Correlation f
   claim succeeds
     == (eigenvalues.size > 0
       and eigenvalues.all(value => value >= 0.0 and value.is_finite())
-      and (eigenvalues.sum() / F64(eigenvalues.size)).is_near(1.0, 1e-10))
+      and (math.exact_sum(eigenvalues) / F64(eigenvalues.size)).is_near(1.0, 1e-10))
   claim if fails { identical(rng, old rng) } else { result.size() == eigenvalues.size }
 
   spectrum.check_eigenvalues(eigenvalues)
-  total = eigenvalues.sum()
+
+  // Any error in the total would all end up in one row, and move an eigenvalue by as much.
+  total = math.exact_sum(eigenvalues)
   mean = total / F64(eigenvalues.size)
   if not mean.is_near(1.0, input_tolerance) { fail Problem.wrong_total(total, eigenvalues.size) }
 
