@@ -21,6 +21,31 @@ test "a matrix of ones has one eigenvalue, and the rest are noise" {
   expect found[1..].all(value => value.abs() <= noise)
 }
 
+// Equal entries all round in the same direction, so blocks are the hardest case. A reference is
+// judged to 1e-10, which for 4,000 variables is only about 100 roundings of its largest eigenvalue.
+test "large blocks have their known eigenvalues, to a few roundings of the largest" {
+  var rng = random.new(each(0..16))
+  size = rng.between(700, 900)
+  first = [1, 2, 10, size / 2, size - 10, size - 2, size - 1][rng.below(7)]
+  second = size - first
+  inside = List.filled_by(2, _ => if rng.chance(0.5) { 1.0 } else { 0.6 + 0.4 * rng.float() })
+  between = 0.6 * rng.float()
+  found = values(matrix.build(size, (i, j) => {
+    if i == j { return 1.0 }
+    if max(i, j) < first { inside[0] } else if min(i, j) >= first { inside[1] } else { between }
+  }))
+
+  // Two eigenvalues belong to the blocks' totals, and the rest to differences inside a block.
+  (a, b) = (1.0 + F64(first - 1) * inside[0], 1.0 + F64(second - 1) * inside[1])
+  spread = ((a - b) / 2.0).hypot(between * F64(first * second).sqrt())
+  expected = List.filled(first - 1, 1.0 - inside[0])
+    + List.filled(second - 1, 1.0 - inside[1])
+    + [(a + b) / 2.0 - spread, (a + b) / 2.0 + spread]
+  for k, value in expected.sorted().reversed() {
+    expect found[k].is_near(value, 16.0 * F64.epsilon() * found[0])
+  }
+}
+
 test "the eigenvectors are orthonormal, and each has its eigenvalue" (seed: Int) {
   var rng = random.new(seed)
   size = rng.between(1, 9)
