@@ -7,6 +7,10 @@ import math
 import ./matrix { Rows }
 import ./reflection { Reflection }
 
+// Equal terms all round a running total in the same direction. Without subtotals, a matrix of 3,000
+// variables in blocks would have eigenvalues that are off by more than a reference's tolerance.
+const rows_per_subtotal = 32
+
 // `coupling[k]` is the entry between `diagonal[k]` and `diagonal[k + 1]`.
 type Tridiagonal { diagonal: List<F64>, coupling: List<F64> }
 
@@ -46,13 +50,7 @@ fn tridiagonalize(take rows: Rows) -> (Tridiagonal, List<Reflection>) {
 // Only its upper triangle is read or kept up to date.
 simd fn reflect_both_sides(edit rows: [List<F64>], mirror: Reflection) {
   normal = mirror.normal
-  var image = List.filled(normal.size, 0.0)
-  for i, row in rows {
-    upper = row.last_items(normal.size - i)
-    image[i] += math.dot(upper, normal[i..])
-    matrix.add_scaled(edit image[i + 1..], normal[i], upper[1..])
-  }
-
+  var image = upper_times(rows, normal)
   for edit x in image { x *= mirror.weight }
   overlap = math.dot(image, normal)
   matrix.add_scaled(edit image, -0.5 * mirror.weight * overlap, normal)
@@ -61,6 +59,23 @@ simd fn reflect_both_sides(edit rows: [List<F64>], mirror: Reflection) {
     matrix.add_scaled(edit rows[i][start..], -normal[i], image[i..])
     matrix.add_scaled(edit rows[i][start..], -image[i], normal[i..])
   }
+}
+
+// Multiplies a vector by the symmetric block at the right of these rows, from its upper triangle.
+simd fn upper_times(rows: [List<F64>], vector: [F64]) -> List<F64> {
+  var total = List.filled(vector.size, 0.0), subtotal = List.filled(vector.size, 0.0)
+  for first in 0..rows.size by rows_per_subtotal {
+    for i in first..min(first + rows_per_subtotal, rows.size) {
+      upper = rows[i].last_items(vector.size - i)
+      subtotal[i] += math.dot(upper, vector[i..])
+      matrix.add_scaled(edit subtotal[i + 1..], vector[i], upper[1..])
+    }
+
+    matrix.add_scaled(edit total[first..], 1.0, subtotal[first..])
+    subtotal[first..].fill(0.0)
+  }
+
+  total
 }
 
 // Calls `on_rotation(k, cos, sin)` each time that it rotates axes k and k + 1.
