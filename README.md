@@ -44,16 +44,18 @@ Each draw takes a `random.Rng` first, as `edit rng`, so a seed repeats its matri
 | `draw_covariance_near(rng, center, degrees)` | A Wishart draw whose mean is the covariance matrix `center`. |
 | `draw_covariance_with_eigenvalues(rng, eigenvalues)` | A covariance matrix that has them. They can have any total. |
 | `Covariance.from_deviations(correlations, deviations)` | Any correlation matrix, scaled by standard deviations. |
-| `Correlation.of(rows)`, `Covariance.of(rows)` | Your own matrix, once it's checked. It may be singular, and may have rounding errors of up to 1e-10. |
+| `Correlation.of(rows)`, `Covariance.of(rows)` | Your own matrix, once it's checked. It may be singular. Rounding errors of up to 1e-10 are allowed, unless together they take an eigenvalue below -1e-10, so give a singular matrix with all its digits. |
 
 A `Correlation` or a `Covariance` has:
 - `matrix`, and a lower triangular `factor` for which factor × factorᵀ is the matrix. Both are lists of rows.
 - `conditioning()`, with the largest and smallest eigenvalues, the condition number, the log determinant and the rank.
 - `eigenvalues()` and `size()`. A `Covariance` also has its `deviations` and its `correlation`.
 
+An eigenvalue under about 2e-15 √size times the largest is given as 0. So if a covariance matrix's variables are in very different units, take its rank and smallest eigenvalue from `conditioning()`, which doesn't lose them.
+
 A call that's refused fails with a `corrgen.Problem`, which you can print or match on. problem.stet lists the cases.
 
-Time grows with the cube of the size. On one core, a draw takes about 2 µs for 5 variables, 0.1 ms for 50, 0.1 to 0.7 s for 1,000, and 10 to 60 s for 4,000. The summary is worked out when you ask for it, and takes about as long again.
+Time grows with the cube of the size. On one core, a draw takes about 2 µs for 5 variables, 0.1 ms for 50, 0.1 to 0.7 s for 1,000, and 10 to 60 s for 4,000. The summary is worked out when you ask for it, and takes about as long again. Memory grows with the square of the size: an even draw of 4,000 variables needs 0.5 GB.
 
 ## What's proved
 These hold for every call that returns. It isn't proved that a call never panics, or that it ends.
@@ -74,7 +76,7 @@ These hold for every call that returns. It isn't proved that a call never panics
 
 **Draws**
 - Each draw has the size that was asked for.
-- `draw_with_eigenvalues` refuses a list exactly when it's empty, has a value that's negative or isn't finite, or has a mean more than 1e-10 from 1. `draw_covariance_with_eigenvalues` refuses the same lists, except that any mean will do.
+- `draw_with_eigenvalues` refuses a list exactly when it's empty, has a value that's negative or isn't finite, or has a mean more than 1e-10 from 1. `draw_covariance_with_eigenvalues` refuses the same lists, except that any mean will do. The mean comes from `math.exact_sum`, which is taken on trust.
 - `draw_even`, `draw_lkj` and `draw_near` refuse exactly a size outside 1 to 2^24, a concentration that isn't positive and finite, or degrees below 1. `draw_covariance_near` and `draw_in_blocks` refuse such degrees too, and `draw_in_blocks` has the rules of `block_pattern` for its sizes and levels.
 - A covariance draw can fail in only one other way, which is `bad_variance`. Apart from that, a draw that fails has used no random numbers.
 
@@ -87,7 +89,7 @@ If one of these checks failed, the call would panic. It's proved that no matrix 
 - Each entry of a covariance matrix must be its correlation times its two deviations, within 2e-10 of the product of those deviations. Since its factor is that correlation's checked factor, scaled, it reproduces the entry within about 1.2e-9 of that product. That last step is ordinary algebra and is tested, but isn't proved: the scaled factor isn't multiplied out again.
 
 ## What's only tested
-- That a reference or a block pattern is accepted just when it has no eigenvalue below -1e-10.
+- That a reference or a block pattern is accepted just when it has no eigenvalue below -1e-10. slow/thousands.stet tries this with nearly 4,000 variables.
 - That the draws have the right distributions. Even ones are compared with rejection sampling, those near a reference or in blocks with simulated data, and covariances with chosen eigenvalues with a plain rotation. Correlations with chosen eigenvalues are tested to favor no pair of variables and no sign.
 - That a draw has the eigenvalues that were chosen, and that the summary of its conditioning is right. Both are compared with Jacobi's method.
 - That a factor has no negative entry on its diagonal.
