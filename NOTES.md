@@ -11,7 +11,7 @@
 ## Rules that must always hold
 1. Every correlation matrix is exactly symmetric, has exact ones on its diagonal, and has no entry outside -1 to 1.
 2. The factor that comes with a matrix is triangular and reproduces it within tolerance, so real data could have that matrix.
-3. Eigenvalues that are negative or have the wrong total are refused, and any others are the eigenvalues that I get, to within the rounding of the largest.
+3. Eigenvalues that are negative or have the wrong total are refused, and any others are the eigenvalues that I get.
 4. An invalid reference is reported before any random number is used, and a valid one is accepted.
 5. The draws follow the distribution that I asked for, so my stress test isn't quietly biased.
 6. The summary tells me truly how close to degenerate the matrix is.
