@@ -35,6 +35,15 @@ pub fn build(size: Size, entry: fn(Int, Int) -> F64) -> Rows {
   List.filled_by(size, i => List.filled_by(size, j => entry(i, j)))
 }
 
+pub fn transpose(rows: [List<F64>]) -> Rows { build(rows.size, (i, j) => rows[j][i]) }
+
+// Multiplies two rows entry by entry.
+pub fn times_each(a: [F64], b: [F64]) -> List<F64> {
+  require a.size == b.size
+
+  List.filled_by(a.size, k => a[k] * b[k])
+}
+
 // Returns L Lᵀ for a lower triangular L.
 pub simd fn times_transpose(lower: [List<F64>]) -> Rows {
   proved require is_square(lower, lower.size)

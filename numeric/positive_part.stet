@@ -1,0 +1,93 @@
+// The positive part of a symmetric matrix, and its derivative.
+//
+// The positive part has the matrix's eigenvectors, with 0 in place of each negative eigenvalue.
+// It's the nearest matrix that's positive semidefinite. Here its corner at 0 is rounded off: an
+// eigenvalue λ becomes the positive x for which x (x - λ) = smoothing.
+
+import math
+import ./eigen
+import ./matrix { Rows }
+
+// A row and a column, on or below the diagonal.
+pub type Cell = (Int, Int)
+
+// A symmetric matrix, taken apart. `vectors` has a row for each eigenvalue, and `loadings` is its
+// transpose, with a row for each variable.
+pub type Split { pub readonly values: List<F64>, vectors: Rows, loadings: Rows }
+
+// How some cells of the positive part respond to a small `add_at` in the same cells. As a matrix
+// with a row and a column for each cell, it's symmetric and positive definite.
+pub type Derivative { split: read Split, cells: [Cell], weights: Rows }
+
+// Adds each amount to its cell and to the mirror image, so a cell on the diagonal gets it twice.
+pub fn add_at(edit rows: Rows, cells: [Cell], amounts: [F64]) {
+  for k, (i, j) in cells {
+    rows[i][j] += amounts[k]
+    rows[j][i] += amounts[k]
+  }
+}
+
+pub fn Split.new(take symmetric: Rows) -> Split {
+  (values, vectors) = eigen.decompose(symmetric)
+  Split { values, loadings: matrix.transpose(vectors), vectors }
+}
+
+// These entries of the positive part.
+pub simd fn Split.entries(self, cells: [Cell], smoothing: F64) -> List<F64> {
+  kept = @values.map(value => positive(value, smoothing))
+  weighted = @loadings.map(row => matrix.times_each(row, kept))
+  cells.map(((i, j)) => math.dot(weighted[i], @loadings[j]))
+}
+
+// In the eigenvectors' coordinates, the derivative multiplies each entry by a weight from 0 to 1.
+// That's the slope of `positive` between two eigenvalues, written so that they may be equal.
+pub fn Split.derivative(self, cells: [Cell], smoothing: F64) -> Derivative {
+  kept = @values.map(value => positive(value, smoothing))
+  spans = @values.map(value => span(value, smoothing))
+  weights = matrix.build(@values.size, (a, b) => (kept[a] + kept[b]) / (spans[a] + spans[b]))
+  Derivative { split: self, cells, weights }
+}
+
+// The change in each cell of the positive part, when these amounts are added.
+pub simd fn Derivative.times(self, amounts: [F64]) -> List<F64> {
+  loadings = @split.loadings
+  var spread = matrix.zeros(loadings.size)
+  for k, (i, j) in @cells {
+    matrix.add_scaled(edit spread[i], amounts[k], loadings[j])
+    matrix.add_scaled(edit spread[j], amounts[k], loadings[i])
+  }
+
+  // In the eigenvectors' coordinates, the change is this lower triangle plus its transpose.
+  var half = matrix.transpose(spread)
+  for a, edit row in half {
+    row = List.filled_by(a + 1, b => @weights[a][b] * math.dot(row, @split.vectors[b]))
+    row[a] /= 2.0
+  }
+
+  for i, edit row in spread {
+    for a, lower in half { row[a] = math.dot(lower, loadings[i][..lower.size]) }
+  }
+
+  @cells.map(((i, j)) => math.dot(spread[i], loadings[j]) + math.dot(spread[j], loadings[i]))
+}
+
+// How each cell responds to its own amount. Off the diagonal, this leaves out a smaller term that's
+// slow to find.
+pub simd fn Derivative.rough_diagonal(self) -> List<F64> {
+  squares = @split.loadings.map(row => matrix.times_each(row, row))
+  weighted = squares.map(row => @weigh(row))
+  @cells.map(((i, j)) => math.dot(weighted[i], squares[j]) * if i == j { 2.0 } else { 1.0 })
+}
+
+simd fn Derivative.weigh(self, vector: [F64]) -> List<F64> {
+  @weights.map(row => math.dot(row, vector))
+}
+
+// The two forms are equal, and each avoids cancellation on its own side of 0.
+fn positive(value: F64, smoothing: F64) -> F64 {
+  total = span(value, smoothing) + value.abs()
+  if value >= 0.0 { total / 2.0 } else { 2.0 * smoothing / total }
+}
+
+// The eigenvalue's positive part plus its negative part.
+fn span(value: F64, smoothing: F64) -> F64 { (value * value + 4.0 * smoothing).sqrt() }

@@ -1,0 +1,60 @@
+import random { Rng }
+
+fn random_symmetric(edit rng: Rng, size: Size) -> Rows {
+  // Small integers give many eigenvalues that are equal, or 0.
+  entries = matrix.build(size, (_, _) => F64(rng.between(-1, 1)))
+  matrix.build(size, (i, j) => entries[max(i, j)][min(i, j)])
+}
+
+fn random_cells(edit rng: Rng, size: Size) -> List<Cell> {
+  var cells = List<Cell>()
+  for i in 0..size {
+    for j in 0..=i {
+      if i == j or rng.chance(0.5) { cells.push((i, j)) }
+    }
+  }
+
+  cells
+}
+
+test "a negative eigenvalue is dropped, and a positive one is kept" {
+  found = Split([[1.0, 2.0], [2.0, 1.0]]).entries([(0, 0), (1, 0), (1, 1)], 1e-30)
+  expect found.all(entry => entry.is_near(1.5, 1e-15))
+}
+
+test "a smoothed eigenvalue keeps its digits, however far it is from 0" {
+  expect positive(0.0, 0.25) == 0.5
+  expect positive(1e9, 1e-16) == 1e9
+  expect positive(-1e9, 1e-16).is_near(1e-25, 1e-40)
+}
+
+test "the derivative gives the change that a small step makes" (seed: Int) {
+  var rng = random.new(seed)
+  size = rng.between(1, 6)
+  rows = random_symmetric(edit rng, size)
+  cells = random_cells(edit rng, size)
+  amounts = cells.map(_ => rng.normal())
+  [before, after] = [-1e-6, 1e-6].map(stride => {
+    var moved = copy rows
+    add_at(edit moved, cells, amounts.map(amount => stride * amount))
+    Split(moved).entries(cells, 0.01)
+  }) else panic("there are two strides")
+
+  split = Split(rows)
+  for k, change in split.derivative(cells, 0.01).times(amounts) {
+    expect change.is_near((after[k] - before[k]) / 2e-6, 1e-7)
+  }
+}
+
+test "the rough diagonal is never too small by more than half" (seed: Int) {
+  var rng = random.new(seed)
+  size = rng.between(1, 6)
+  split = Split(random_symmetric(edit rng, size))
+  cells = random_cells(edit rng, size)
+  derivative = split.derivative(cells, 0.01)
+  for k, rough in derivative.rough_diagonal() {
+    exact = derivative.times(List.filled_by(cells.size, at => if at == k { 1.0 } else { 0.0 }))[k]
+    expect 0.0 < exact <= 2.0 * rough + 1e-14
+    expect cells[k].0 != cells[k].1 or rough.is_near(exact, 1e-14)
+  }
+}
