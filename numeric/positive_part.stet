@@ -13,7 +13,7 @@ pub type Cell = (Int, Int)
 
 // A symmetric matrix, taken apart. `vectors` has a row for each eigenvalue, and `loadings` is its
 // transpose, with a row for each variable.
-pub type Split { pub readonly values: List<F64>, vectors: Rows, loadings: Rows }
+pub type Split { values: List<F64>, vectors: Rows, loadings: Rows }
 
 // How some cells of the positive part respond to a small `add_at` in the same cells. As a matrix
 // with a row and a column for each cell, it's symmetric and positive definite.
@@ -32,11 +32,27 @@ pub fn Split.new(take symmetric: Rows) -> Split {
   Split { values, loadings: matrix.transpose(vectors), vectors }
 }
 
+pub fn Split.smallest(self) -> F64 { @values.min() else panic("a matrix has a variable") }
+pub fn Split.largest(self) -> F64 { @values.max() else panic("a matrix has a variable") }
+
+// The size of the eigenvalue that's furthest from 0, which sets the scale of rounding errors.
+pub fn Split.magnitude(self) -> F64 { max(-@smallest(), @largest()) }
+
 // These entries of the positive part.
 pub simd fn Split.entries(self, cells: [Cell], smoothing: F64) -> List<F64> {
-  kept = @values.map(value => positive(value, smoothing))
-  weighted = @loadings.map(row => matrix.times_each(row, kept))
+  weighted = @weighted_loadings(smoothing)
   cells.map(((i, j)) => math.dot(weighted[i], @loadings[j]))
+}
+
+// All of the positive part.
+pub simd fn Split.whole(self, smoothing: F64) -> Rows {
+  weighted = @weighted_loadings(smoothing)
+  matrix.build(weighted.size, (i, j) => math.dot(weighted[i], @loadings[j]))
+}
+
+fn Split.weighted_loadings(self, smoothing: F64) -> Rows {
+  kept = @values.map(value => positive(value, smoothing))
+  @loadings.map(row => matrix.times_each(row, kept))
 }
 
 // In the eigenvectors' coordinates, the derivative multiplies each entry by a weight from 0 to 1.

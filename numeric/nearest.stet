@@ -1,0 +1,194 @@
+// Searches for the nearest correlation matrix that keeps some entries and has no eigenvalue below a
+// floor.
+//
+// Take the floor off the diagonal, and the answer is the positive part of the table, once the right
+// amounts have been added to its fixed cells, which are the diagonal and the held ones (Qi and Sun,
+// 2006). Those amounts minimize a convex function, whose gradient is how far the positive part
+// misses the fixed cells. Newton's method finds them. It can stall at the positive part's corner,
+// so that's smoothed at first, and sharpened each time that the search has caught up.
+
+import math
+import ./conjugate
+import ./eigen
+import ./matrix { Rows }
+import ./positive_part { Cell, Split }
+
+// Held entries must also allow a floor that's about this much higher. With no room at all, a matrix
+// could miss them only by rounding, and still be far from the nearest.
+const least_room = 1e-5
+
+// Most searches take 20 to 40 steps, and the hardest that were tried about 150.
+const max_steps = 500
+
+// The search has caught up when a step gains less than this much smoothing for each variable.
+// Sharpening sooner can cost hundreds of steps.
+const small_gain = 0.03
+
+type Search {
+  table: [List<F64>],
+  // The fixed cells, in order.
+  cells: List<Cell>,
+  // What the positive part should have on its diagonal.
+  spare: F64,
+  // The table with the amounts added, whole and taken apart.
+  shifted: Rows,
+  split: Split,
+  smoothing: F64,
+  // A derivative that was taken before the last sharpening predicts its effect far better.
+  last_smoothing: F64,
+}
+
+// Returns a table whose entries below the diagonal are those of the nearest matrix. The held ones
+// are only close, so the caller puts those back and checks the floor. Returns none if they leave no
+// room for the floor, or too little to find the answer.
+pub fn find(table: [List<F64>], held: [(Int, Int)], floor: F64) -> Rows? {
+  // No correlation can be larger than this, so zeros are then near enough.
+  spare = 1.0 - floor
+  if spare <= 1e-9 { return matrix.zeros(table.size) }
+
+  var search = Search(table, held, spare)
+  if not held.is_empty() and not search.has_room() { return none }
+  if not search.converge() { return none }
+  search.split.whole(search.smoothing)
+}
+
+fn Search.new(table: [List<F64>], held: [(Int, Int)], spare: F64) -> Search {
+  var cells = List.filled_by(table.size, i => (i, i)) + held.map(((i, j)) => (max(i, j), min(i, j)))
+  cells.sort()
+  cells.dedup()
+
+  shifted = matrix.build(table.size, (i, j) => if i == j { spare } else { table[i][j] })
+  split = Split(shifted)
+  smoothing = 0.03 * spare * max(-split.smallest(), 1.0)
+  Search { table, cells, spare, shifted, split, smoothing, last_smoothing: smoothing }
+}
+
+// Aims at a higher floor, until a matrix comes close enough to show that there's room, or the
+// amounts show that there's none.
+fn Search.has_room(edit self) -> Bool {
+  spare = @spare
+  if spare <= least_room { return false }
+  @spare -= least_room
+  for _ in 0..max_steps {
+    if @total_miss() < least_room / 3.0 {
+      @spare = spare
+      return true
+    }
+
+    if @is_impossible() { return false }
+    _ = @step()
+  }
+
+  false
+}
+
+// Let Y be any matrix that's 0 outside the fixed cells. Those cells then settle the inner product
+// of Y with the answer, which can't be more than the answer's trace times Y's largest eigenvalue.
+// If there's no answer, the amounts grow into a Y that breaks this limit.
+fn Search.is_impossible(self) -> Bool {
+  amounts =
+    @cells.map(((i, j)) => (@shifted[i][j] - @wanted(i, j)) / if i == j { 2.0 } else { 1.0 })
+  var added = matrix.zeros(@table.size)
+  positive_part.add_at(edit added, @cells, amounts)
+  values = eigen.values(added)
+  largest = values[0] + 1e-12 * matrix.length(values)  // This allows for rounding.
+  inner_product = 2.0 * math.exact_dot(amounts, @cells.map(((i, j)) => @wanted(i, j)))
+  inner_product > largest * F64(@table.size) * @spare
+}
+
+// Sharpens the corner until it no longer matters, and then steps for as long as that helps.
+fn Search.converge(edit self) -> Bool {
+  for _ in 0..max_steps {
+    miss_before = @total_miss()
+    if not (@step() < small_gain * F64(@table.size) * @smoothing) { continue }
+    least = @least_smoothing()
+    if @smoothing > 2.0 * least {
+      @smoothing = max(@smoothing / 10.0, least)
+    } else if not (@total_miss() < miss_before / 2.0) {
+      return true
+    }
+  }
+
+  false
+}
+
+// Smoothing moves an eigenvalue by at most its own square root. That's taken down to 1e-8, or less
+// for a small repair, but not to where a step's gain would be lost in rounding.
+fn Search.least_smoothing(self) -> F64 {
+  harmless = 1e-9 * (-@split.smallest()).clamp(0.0, 10.0)
+  min(harmless + 64.0 * F64.epsilon() * @split.magnitude(), 1e-7).powi(2)
+}
+
+// Takes a step of Newton's method. Returns the gain that it predicted, which also limits the square
+// of how far the positive part still had to move.
+fn Search.step(edit self) -> F64 {
+  misses = @misses()
+  direction = @direction(misses)
+  gain = -math.dot(misses, direction)
+  @last_smoothing = @smoothing
+  @advance(direction, gain)
+  gain
+}
+
+// The amounts that would remove the misses if the positive part were linear.
+fn Search.direction(self, misses: [F64]) -> List<F64> {
+  // The directions in which the positive part hardly responds matter most, and their misses are
+  // about as small as its least eigenvalue.
+  total = matrix.length(misses)
+  needed = 1000.0 * @smoothing / @split.magnitude()
+  tolerance = max(needed.clamp(1e-4 * total, 0.1 * total), @noise() / 8.0)
+
+  // In those directions, rounding alone would cause long steps unless they were damped.
+  damping = 10.0 * (F64.epsilon() * max(@split.largest(), @spare)).powi(2) / @smoothing
+  derivative = @split.derivative(@cells, @last_smoothing)
+  diagonal = derivative.rough_diagonal().map(entry => 1.0 / (entry + damping))
+  conjugate.solve(
+    misses.map(miss => -miss),
+    tolerance,
+    20 + 10 * @cells.size,
+    amounts => {
+      var changes = derivative.times(amounts)
+      matrix.add_scaled(edit changes, damping, amounts)
+      changes
+    },
+    residual => matrix.times_each(residual, diagonal),
+  ).x
+}
+
+// Takes the whole step, unless that overshoots, and then looks for where the function levels out.
+// It goes by slopes, since differences in the function's value are soon lost in rounding.
+fn Search.advance(edit self, direction: [F64], gain: F64) {
+  start = copy @shifted
+  var stride = 1.0, short = (0.0, -gain), long = (1.0, 0.0)
+  for _ in 0..30 {
+    @shifted = copy start
+    positive_part.add_at(edit @shifted, @cells, direction.map(amount => stride * amount))
+    @split = Split(@shifted)
+    misses = @misses()
+    slope = math.dot(misses, direction)
+    is_far_enough = stride == 1.0 or slope >= -0.5 * gain
+    if (is_far_enough and slope <= 0.3 * gain) or matrix.length(misses) < @noise() { return }
+
+    // Each end is a stride and the slope there.
+    if slope > 0.0 { long = (stride, slope) } else { short = (stride, slope) }
+    stride = short.0 + (long.0 - short.0) * (short.1 / (short.1 - long.1)).clamp(0.1, 0.9)
+  }
+}
+
+fn Search.wanted(self, i: Int, j: Int) -> F64 {
+  if i == j { @spare } else { @table[i][j] }
+}
+
+// How far the positive part is from what's wanted, in each fixed cell.
+fn Search.misses(self) -> List<F64> {
+  var entries = @split.entries(@cells, @smoothing)
+  for k, (i, j) in @cells { entries[k] -= @wanted(i, j) }
+  entries
+}
+
+fn Search.total_miss(self) -> F64 { matrix.length(@misses()) }
+
+// A total miss below this may be just rounding. The limit keeps a wild step from passing for that.
+fn Search.noise(self) -> F64 {
+  min(eigen.noise_floor(@table.size, @split.magnitude()), 1e-8)
+}

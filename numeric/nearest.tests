@@ -1,0 +1,48 @@
+fn three(first: F64, second: F64, third: F64) -> Rows {
+  [[1.0, first, second], [first, 1.0, third], [second, third, 1.0]]
+}
+
+// Higham (2002), "Computing the nearest correlation matrix", section 2.
+test "a published example has its published answer" {
+  found = find(three(1.0, 0.0, 1.0), [], 0.0) else panic("nothing is held")
+  expect found[1][0].is_near(0.7607, 1e-4) and found[2][1].is_near(0.7607, 1e-4)
+  expect found[2][0].is_near(0.1573, 1e-4)
+}
+
+test "equal correlations stop where an eigenvalue reaches the floor" {
+  size = each(2, 3, 12)
+  floor = each(0.0, 0.3, 0.999, 1.0 - 1e-7, 1.0)
+  (level, edge) = each((2.0, 1.0 - floor), (-2.0, -(1.0 - floor) / F64(size - 1)))
+  table = matrix.build(size, (i, j) => if i == j { 1.0 } else { level })
+  found = find(table, [], floor) else panic("nothing is held")
+  for i in 0..size {
+    for j in 0..i { expect found[i][j].is_near(edge, 1e-12) }
+  }
+}
+
+// Correlations are the cosines of angles, and no angle exceeds the sum of the other two.
+test "two held entries leave the third a known range" {
+  (a, b) = (each(0.1, 0.5, 1.0), each(0.05, 0.7))
+  (given, edge) = each((-2.0, (a + b).cos()), (2.0, (a - b).cos()))
+  found =
+    find(three(a.cos(), b.cos(), given), [(0, 1), (2, 0), (1, 0)], 0.0) else panic("there's room")
+  expect found[2][1].is_near(edge, 1e-9)
+}
+
+test "held entries that leave no room are ruled out in a few steps" {
+  table = three(0.9, 0.9, each(-0.9, 0.6, 0.6199))
+  var search = Search(table, [(1, 0), (2, 0), (2, 1)], 1.0)
+  for _ in 0..30 {
+    if search.is_impossible() { break }
+    _ = search.step()
+  }
+
+  expect search.is_impossible()
+}
+
+// The amounts are then a multiple of the identity, for which the limit is met exactly.
+test "rounding doesn't rule out held zeros" {
+  size = each(2..9)
+  table = matrix.build(size, (i, j) => if i == j { 1.0 } else { 0.0 })
+  expect find(table, [(1, 0)], each(0.0, 0.1, 0.3, 0.7)) is not none
+}
