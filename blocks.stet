@@ -20,7 +20,7 @@ internal fn pattern(sizes: [Int], levels: [List<F64>]) -> Correlation fails Prob
   })
 
   prove is_finite_square(rows)
-  prove has_sound_pairs(rows)
+  prove has_sound_pairs(rows, 1.0)
   Correlation.of(rows)
 }
 
@@ -110,7 +110,7 @@ internal spec fn has_pattern_form(sizes: [Int], levels: [List<F64>]) -> Bool {
   are_block_sizes(sizes)
     and levels.size == sizes.size
     and is_finite_square(levels)
-    and has_sound_pairs(levels)
+    and has_sound_pairs(levels, 1.0)
 }
 
 spec fn are_block_sizes(sizes: [Int]) -> Bool {

@@ -44,7 +44,7 @@ pub fn Correlation.conditioning(self) -> Conditioning {
 pub fn Correlation.of(rows: [List<F64>]) -> Correlation fails Problem {
   // A table that has the right form is refused only for a negative eigenvalue.
   claim (succeeds or fails :not_positive_semidefinite(_))
-    == (is_finite_square(rows) and has_unit_diagonal(rows) and has_sound_pairs(rows))
+    == (is_finite_square(rows) and has_unit_diagonal(rows) and has_sound_pairs(rows, 1.0))
   claim if fails :not_positive_semidefinite(smallest) { smallest < -1e-10 }
   claim if succeeds { result.size() == rows.size and is_square(rows, rows.size) }
   claim if succeeds {

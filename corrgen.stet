@@ -17,12 +17,16 @@ import ./numeric/triangular
 import ./numeric/variates
 import ./problem
 import ./reference
+import ./repairs
+import ./report
 import ./spectrum
 
 pub type Conditioning = conditioning.Conditioning
 pub type Correlation = correlation.Correlation
 pub type Covariance = covariance.Covariance
+pub type Move = report.Move
 pub type Problem = problem.Problem
+pub type Report = report.Report
 
 // The most by which an entry of factor × factorᵀ may differ from the correlation that it stands
 // for.
@@ -159,6 +163,14 @@ pub fn draw_covariance_with_eigenvalues(edit rng: Rng, eigenvalues: [F64]) -> Co
   spectrum.check_eigenvalues(eigenvalues)
   lower = triangular.from_square(spectrum.random_root(edit rng, eigenvalues))
   scale_up(lower, List.filled(lower.size, 1.0))
+}
+
+// Returns the valid matrix that's nearest to a table, and a report of what moved. It keeps the
+// entries of the `held` pairs exactly, and has no eigenvalue below `floor`, which is from 0 to 1.
+// The table has the form of a reference, except that its correlations may be from -2 to 2.
+pub fn repair(rows: [List<F64>], held: [(Int, Int)] = [], floor: F64 = 0.0) -> (Correlation, Report)
+    fails Problem {
+  repairs.correlations(rows, held, floor)
 }
 
 // Makes the covariance matrix whose factor is `lower`, with each row multiplied by its scale.

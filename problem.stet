@@ -21,6 +21,12 @@ pub type Problem =
   | negative_deviation(Int)
   // This variable's variance is neither 0 nor between about 2.2e-308 and 1.8e308.
   | bad_variance(Int)
+  // A repair's floor isn't a number from 0 to 1.
+  | bad_floor(F64)
+  // This pair, as it was given, is outside the table or on its diagonal.
+  | bad_pair(Int, Int)
+  // No valid matrix has both the held entries and the floor, or only barely.
+  | cannot_hold
 
 pub Problem is Shown {
   fn text(self) -> Text {
@@ -41,6 +47,9 @@ pub Problem is Shown {
       :wrong_total(total, size) => "the eigenvalues add up to {total}, but must add up to {size}"
       :negative_deviation(i) => "standard deviation [{i}] is negative"
       :bad_variance(i) => "variance [{i}] must be 0, or between about 2.2e-308 and 1.8e308"
+      :bad_floor(floor) => "the floor is {floor}, but must be from 0 to 1"
+      :bad_pair(i, j) => "can't hold entry [{i}][{j}]: it's outside the table or on its diagonal"
+      :cannot_hold => "the held entries leave no room for a valid matrix with this floor"
     }
   }
 }

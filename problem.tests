@@ -16,4 +16,7 @@ test message {
   :wrong_count(2, 3)               => "a list has 2 items, but needs 3"
   :wrong_total(2.5, 3)             => "the eigenvalues add up to 2.5, but must add up to 3"
   :not_positive_semidefinite(-0.5) => "no data could have these correlations: they have an eigenvalue of -0.5"
+  :bad_floor(1.5)                  => "the floor is 1.5, but must be from 0 to 1"
+  :bad_pair(0, 3)                  => "can't hold entry [0][3]: it's outside the table or on its diagonal"
+  :cannot_hold                     => "the held entries leave no room for a valid matrix with this floor"
 }

@@ -41,19 +41,19 @@ internal fn check_diagonal(rows: [List<F64>]) fails Problem {
   }
 }
 
-// Checks that a square matrix is symmetric, and that each entry could be a correlation.
-internal fn check_pairs(rows: [List<F64>]) fails Problem {
+// Checks that a square matrix is symmetric, and that no entry is further than `limit` from 0.
+internal fn check_pairs(rows: [List<F64>], limit: F64 = 1.0) fails Problem {
   proved require is_square(rows, rows.size)
-  claim succeeds == has_sound_pairs(rows)
+  claim succeeds == has_sound_pairs(rows, limit)
   claim if fails {
     fails :correlation_out_of_range(_, _) or fails :not_symmetric(_, _)
   }
 
   for i, row in rows {
     for j in 0..i + 1 {
-      invariant every k in 0..j { is_sound_pair(rows, i, k) }
+      invariant every k in 0..j { is_sound_pair(rows, i, k, limit) }
 
-      if not (row[j].abs() <= 1.0 + input_tolerance) { fail :correlation_out_of_range(i, j) }
+      if not (row[j].abs() <= limit + input_tolerance) { fail :correlation_out_of_range(i, j) }
       if not row[j].is_near(rows[j][i], input_tolerance) { fail :not_symmetric(i, j) }
     }
   }
@@ -98,17 +98,17 @@ internal spec fn has_unit_diagonal(rows: [List<F64>]) -> Bool {
   is_square(rows, rows.size) and every i in 0..rows.size { rows[i][i].is_near(1.0, 1e-10) }
 }
 
-internal spec fn has_sound_pairs(rows: [List<F64>]) -> Bool {
+internal spec fn has_sound_pairs(rows: [List<F64>], limit: F64) -> Bool {
   every i in 0..rows.size {
-    every j in 0..=i { is_sound_pair(rows, i, j) }
+    every j in 0..=i { is_sound_pair(rows, i, j, limit) }
   }
 }
 
-internal spec fn is_sound_pair(rows: [List<F64>], i: Int, j: Int) -> Bool {
+internal spec fn is_sound_pair(rows: [List<F64>], i: Int, j: Int, limit: F64) -> Bool {
   0 <= j < rows.size
     and 0 <= i < rows[j].size
     and i < rows.size
     and j < rows[i].size
-    and rows[i][j].abs() <= 1.0 + 1e-10
+    and rows[i][j].abs() <= limit + 1e-10
     and rows[i][j].is_near(rows[j][i], 1e-10)
 }

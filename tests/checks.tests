@@ -106,3 +106,17 @@ pub fn simulate_covariances(edit rng: Rng, factor: [List<F64>], count: Size) -> 
     List.filled_by(factor.size, j => observations.sum(x => x[i] * x[j]) / F64(count))
   })
 }
+
+// The table of three variables that has these entries at (1, 0), (2, 0) and (2, 1).
+pub fn three(entries: [F64]) -> List<List<F64>> {
+  [[1.0, entries[0], entries[1]], [entries[0], 1.0, entries[2]], [entries[1], entries[2], 1.0]]
+}
+
+pub fn distance(first: [List<F64>], second: [List<F64>]) -> F64 {
+  var total = 0.0
+  for i, row in first {
+    for j, entry in row { total += (entry - second[i][j]).powi(2) }
+  }
+
+  total.sqrt()
+}
