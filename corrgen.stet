@@ -173,6 +173,16 @@ pub fn repair(rows: [List<F64>], held: [(Int, Int)] = [], floor: F64 = 0.0) -> (
   repairs.correlations(rows, held, floor)
 }
 
+// Repairs a covariance table's correlations, and keeps its variances and held covariances exactly.
+// The floor and the report speak of the correlations, so units make no difference.
+pub fn repair_covariance(
+  rows: [List<F64>],
+  held: [(Int, Int)] = [],
+  floor: F64 = 0.0,
+) -> (Covariance, Report) fails Problem {
+  repairs.covariances(rows, held, floor)
+}
+
 // Makes the covariance matrix whose factor is `lower`, with each row multiplied by its scale.
 fn scale_up(lower: [List<F64>], scales: [F64]) -> Covariance {
   proved require scales.size == lower.size, every scale in scales { scale >= 0.0 }

@@ -41,7 +41,7 @@ pub fn Covariance.size(self) -> Size { @matrix.size }
 // judged by its correlations, so the units of its variables make no difference.
 pub fn Covariance.of(rows: [List<F64>]) -> Covariance fails Problem {
   // A table that has the right form is refused only for a negative eigenvalue.
-  claim (succeeds or fails :not_positive_semidefinite(_)) == has_covariance_form(rows)
+  claim (succeeds or fails :not_positive_semidefinite(_)) == has_covariance_form(rows, 1.0)
   claim if fails :not_positive_semidefinite(smallest) { smallest < -1e-10 }
   claim if succeeds {
     result.matrix.size == rows.size and every i in 0..rows.size {
@@ -58,6 +58,13 @@ pub fn Covariance.of(rows: [List<F64>]) -> Covariance fails Problem {
     }
   }
 
+  (deviations, scaled) = take_apart(rows, 1.0)
+  assemble(rows, Correlation.of(scaled), deviations)
+}
+
+// Checks a table's form, with correlations of up to `limit`, and returns its deviations and its
+// correlations. They may still have rounding errors or a negative eigenvalue.
+internal fn take_apart(rows: [List<F64>], limit: F64) -> (List<F64>, Rows) fails Problem {
   reference.check_square_and_finite(rows)
   for i, row in rows {
     invariant every k in 0..i { rows[k][k] == 0.0 or is_normal(rows[k][k]) }
@@ -81,11 +88,11 @@ pub fn Covariance.of(rows: [List<F64>]) -> Covariance fails Problem {
     }
   }
 
-  reference.check_pairs(scaled)
+  reference.check_pairs(scaled, limit)
 
   // This step keeps the search for the first claim short.
-  prove has_covariance_form(rows) and is_finite_square(scaled)
-  assemble(rows, Correlation.of(scaled), deviations)
+  prove has_covariance_form(rows, limit) and is_finite_square(scaled)
+  (deviations, scaled)
 }
 
 // Gives each variable of a correlation matrix a standard deviation.
@@ -226,12 +233,12 @@ spec fn is_scaled(entry: F64, level: F64, scale: F64) -> Bool {
 }
 
 // Whether a table has what a covariance matrix needs, apart from having no negative eigenvalue.
-spec fn has_covariance_form(rows: [List<F64>]) -> Bool {
+spec fn has_covariance_form(rows: [List<F64>], limit: F64) -> Bool {
   is_finite_square(rows)
     and (every i in 0..rows.size { rows[i][i] == 0.0 or is_normal(rows[i][i]) })
     and every i in 0..rows.size {
       every j in 0..i {
-        correlation_in(rows, i, j).abs() <= 1.0 + 1e-10
+        correlation_in(rows, i, j).abs() <= limit + 1e-10
           and correlation_in(rows, i, j).is_near(correlation_in(rows, j, i), 1e-10)
       }
     }

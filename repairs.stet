@@ -2,6 +2,7 @@
 // accepted here only as a reference would be.
 
 import ./correlation { Correlation }
+import ./covariance { Covariance }
 import ./numeric/eigen
 import ./numeric/matrix { Rows }
 import ./numeric/nearest
@@ -28,6 +29,37 @@ internal fn correlations(rows: [List<F64>], held: [(Int, Int)], floor: F64) -> (
   repaired = nearest_valid(table, held, floor, smallest) else fail :cannot_hold
   summary = report.compare(table, repaired.matrix, smallest)
   (repaired, summary)
+}
+
+internal fn covariances(rows: [List<F64>], held: [(Int, Int)], floor: F64) -> (Covariance, Report)
+    fails Problem {
+  (deviations, scaled) = covariance.take_apart(rows, widest_correlation)
+  check_request(rows.size, held, floor)
+
+  table = without_rounding(scaled)
+  smallest = smallest_eigenvalue(table)
+  found = nearest_valid(table, held, floor, smallest) else fail :cannot_hold
+  repaired = Covariance.of(scaled_back(rows, deviations, table, found.matrix)) catch _ {
+    panic("repaired correlations are no longer valid in their units")
+  }
+
+  summary = report.compare(table, repaired.correlation.matrix, smallest)
+  (repaired, summary)
+}
+
+// Gives covariances the correlations `after`. Where that's no change from `before`, the covariance
+// is copied, since dividing and multiplying it could change its last digit.
+fn scaled_back(
+  rows: [List<F64>],
+  deviations: [F64],
+  before: [List<F64>],
+  after: [List<F64>],
+) -> Rows {
+  matrix.build(rows.size, (i, j) => {
+    scale = deviations[i] * deviations[j]
+    is_kept = scale == 0.0 or after[i][j] == before[i][j]
+    if is_kept { rows[max(i, j)][min(i, j)] } else { scale * after[i][j] }
+  })
 }
 
 fn check_request(size: Int, held: [(Int, Int)], floor: F64) fails Problem {

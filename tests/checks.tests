@@ -120,3 +120,32 @@ pub fn distance(first: [List<F64>], second: [List<F64>]) -> F64 {
 
   total.sqrt()
 }
+
+// Draws a table and pairs to hold that would be possible with a floor of `floor + room`. The held
+// entries come from a matrix that has just that floor, and the others are moved by chance.
+pub fn random_request(
+  edit rng: Rng,
+  size: Size,
+  floor: F64,
+  room: F64,
+) -> (List<List<F64>>, List<(Int, Int)>) {
+  degrees = rng.between(1, size)
+  singular = corrgen.draw_near(edit rng, corrgen.draw_even(edit rng, size), degrees).matrix
+  share_held = [0.0, 0.1, 0.3, 0.6, 0.9][rng.below(5)]
+  spread = [1e-8, 1e-4, 0.05, 0.5, 5.0][rng.below(5)]
+  var rows = equicorrelated(size, 0.0), held = List<(Int, Int)>()
+  for i in 0..size {
+    for j in 0..i {
+      rows[i][j] = (1.0 - floor - room) * singular[i][j]
+      if rng.chance(share_held) {
+        held.push(if rng.chance(0.5) { (i, j) } else { (j, i) })
+      } else {
+        rows[i][j] = (rows[i][j] + spread * rng.normal()).clamp(-2.0, 2.0)
+      }
+
+      rows[j][i] = rows[i][j]
+    }
+  }
+
+  (rows, held)
+}
