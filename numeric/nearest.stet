@@ -8,10 +8,10 @@
 // so that's smoothed at first, and sharpened each time that the search has caught up.
 
 import math
-import ./conjugate
 import ./eigen
 import ./matrix { Rows }
 import ./positive_part { Cell, Split }
+import ./step_solver { StepSolver }
 
 // Held entries must also allow a floor that's about this much higher. With no room at all, a matrix
 // could miss them only by rounding, and still be far from the nearest.
@@ -36,6 +36,7 @@ type Search {
   smoothing: F64,
   // A derivative that was taken before the last sharpening predicts its effect far better.
   last_smoothing: F64,
+  solver: StepSolver,
 }
 
 // Returns a table whose entries below the diagonal are those of the nearest matrix. The held ones
@@ -60,7 +61,16 @@ fn Search.new(table: [List<F64>], held: [(Int, Int)], spare: F64) -> Search {
   shifted = matrix.build(table.size, (i, j) => if i == j { spare } else { table[i][j] })
   split = Split(shifted)
   smoothing = 0.03 * spare * max(-split.smallest(), 1.0)
-  Search { table, cells, spare, shifted, split, smoothing, last_smoothing: smoothing }
+  Search {
+    table,
+    cells,
+    spare,
+    shifted,
+    split,
+    smoothing,
+    last_smoothing: smoothing,
+    solver: StepSolver(table.size),
+  }
 }
 
 // Aims at a higher floor, until a matrix comes close enough to show that there's room, or the
@@ -131,7 +141,7 @@ fn Search.step(edit self) -> F64 {
 }
 
 // The amounts that would remove the misses if the positive part were linear.
-fn Search.direction(self, misses: [F64]) -> List<F64> {
+fn Search.direction(edit self, misses: [F64]) -> List<F64> {
   // The directions in which the positive part hardly responds matter most, and their misses are
   // about as small as its least eigenvalue.
   total = matrix.length(misses)
@@ -141,18 +151,7 @@ fn Search.direction(self, misses: [F64]) -> List<F64> {
   // In those directions, rounding alone would cause long steps unless they were damped.
   damping = 10.0 * (F64.epsilon() * max(@split.largest(), @spare)).powi(2) / @smoothing
   derivative = @split.derivative(@cells, @last_smoothing)
-  diagonal = derivative.rough_diagonal().map(entry => 1.0 / (entry + damping))
-  conjugate.solve(
-    misses.map(miss => -miss),
-    tolerance,
-    20 + 10 * @cells.size,
-    amounts => {
-      var changes = derivative.times(amounts)
-      matrix.add_scaled(edit changes, damping, amounts)
-      changes
-    },
-    residual => matrix.times_each(residual, diagonal),
-  ).x
+  @solver.solve(derivative, damping, misses.map(miss => -miss), tolerance)
 }
 
 // Takes the whole step, unless that overshoots, and then looks for where the function levels out.

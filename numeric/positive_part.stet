@@ -95,6 +95,25 @@ pub simd fn Derivative.rough_diagonal(self) -> List<F64> {
   @cells.map(((i, j)) => math.dot(weighted[i], squares[j]) * if i == j { 2.0 } else { 1.0 })
 }
 
+// The derivative as a matrix, with each row ending at the diagonal. The cells must be in order.
+pub simd fn Derivative.lower_triangle(self) -> Rows {
+  loadings = @split.loadings
+  var lower = List<List<F64>>(), by_row = List<List<F64>>()
+  for at, (i, j) in @cells {
+    // This is the slow part, and all the cells of a row share it.
+    if by_row.size != i + 1 {
+      by_row = loadings[..i + 1].map(other => @weigh(matrix.times_each(loadings[i], other)))
+    }
+
+    by_cell = by_row.map(row => matrix.times_each(row, loadings[j]))
+    lower.push(@cells[..at + 1].map(((k, l)) => {
+      math.dot(by_cell[k], loadings[l]) + math.dot(by_cell[l], loadings[k])
+    }))
+  }
+
+  lower
+}
+
 simd fn Derivative.weigh(self, vector: [F64]) -> List<F64> {
   @weights.map(row => math.dot(row, vector))
 }

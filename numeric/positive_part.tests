@@ -58,3 +58,16 @@ test "the rough diagonal is never too small by more than half" (seed: Int) {
     expect cells[k].0 != cells[k].1 or rough.is_near(exact, 1e-14)
   }
 }
+
+test "the derivative's matrix has the response of each cell to each amount" (seed: Int) {
+  var rng = random.new(seed)
+  size = rng.between(1, 6)
+  split = Split(random_symmetric(edit rng, size))
+  cells = random_cells(edit rng, size)
+  derivative = split.derivative(cells, 0.01)
+  for k, row in derivative.lower_triangle() {
+    responses = derivative.times(List.filled_by(cells.size, at => if at == k { 1.0 } else { 0.0 }))
+    expect row.size == k + 1
+    for at, entry in row { expect entry.is_near(responses[at], 1e-14) }
+  }
+}

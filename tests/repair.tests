@@ -151,3 +151,32 @@ test "an estimate from short data that was rounded is repaired to within its rou
   (again, second_report) = corrgen.repair(repaired.matrix)
   expect again.matrix == repaired.matrix and second_report.largest_move is none
 }
+
+test "a stress between two sectors is held, repaired and drawn around" {
+  given: List<List<F64>> = [[0.5, 0.8, 0.3], [0.8, 0.5, 0.1], [0.3, 0.1, 0.5]]
+  rows = List.filled_by(300, i => {
+    List.filled_by(300, j => if i == j { 1.0 } else { given[i / 100][j / 100] })
+  })
+
+  (repaired, report) =
+    corrgen.repair(rows, List.filled_by(10_000, k => (k / 100, 100 + k % 100)), 0.01)
+  levels: List<List<F64>> = [
+    [0.8161322, 0.8, 0.2429972],
+    [0.8, 0.7959599, 0.1551541],
+    [0.2429972, 0.1551541, 0.5102783],
+  ]
+
+  for i, row in repaired.matrix {
+    for j, entry in row[..i] {
+      expect entry.is_near(
+        levels[i / 100][j / 100],
+        if i / 100 + j / 100 == 1 { 0.0 } else { 1e-6 },
+      )
+    }
+  }
+
+  expect report.distance.is_near(44.536, 0.001)
+  expect repaired.conditioning().smallest_eigenvalue.is_near(0.01, 1e-10)
+  var rng = random.new(1)
+  expect corrgen.draw_near(edit rng, repaired, 1000).conditioning().rank == 300
+}

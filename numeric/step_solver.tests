@@ -1,0 +1,16 @@
+import random
+
+test "a factor undoes its matrix, across several passes" {
+  size = each(1, 5, 32, 33, 70)
+  rows = matrix.build(size, (i, j) => F64(min(i, j) + 1))
+  var rng = random.new(size)
+  x = List.filled_by(size, _ => rng.normal())
+  b = List.filled_by(size, i => math.dot(rows[i], x) + 0.5 * x[i])
+  factor = factorize(List.filled_by(size, i => copy rows[i][..i + 1]), 0.5)
+  for k, found in undo(factor, b) { expect found.is_near(x[k], 1e-9) }
+}
+
+test "a matrix that rounding has made indefinite still gets a factor" {
+  factor = factorize([[1.0], [1.0 + 1e-12, 1.0], [0.5, 0.5, 1.0]], 0.0)
+  for i, row in factor { expect 0.5 < row[i] < 2.0 }
+}
