@@ -60,7 +60,7 @@ fn Search.new(table: [List<F64>], held: [(Int, Int)], spare: F64) -> Search {
 
   shifted = matrix.build(table.size, (i, j) => if i == j { spare } else { table[i][j] })
   split = Split(shifted)
-  smoothing = 0.03 * spare * max(-split.smallest(), 1.0)
+  smoothing = first_smoothing(table.size, spare, -split.smallest(), not held.is_empty())
   Search {
     table,
     cells,
@@ -71,6 +71,15 @@ fn Search.new(table: [List<F64>], held: [(Int, Int)], spare: F64) -> Search {
     last_smoothing: smoothing,
     solver: StepSolver(table.size),
   }
+}
+
+// Newton's method is quick if the smoothing is about the squared distance to go, for each variable.
+// At worst, the table must move this share of the way to a matrix that has room above the floor.
+fn first_smoothing(size: Int, spare: F64, shortfall: F64, is_holding: Bool) -> F64 {
+  (lift, room) = if is_holding { (least_room, 0.001) } else { (1e-12, spare) }
+  needed = max(shortfall, 0.0) + lift
+  share = needed / (needed + room)
+  0.1 * F64(size) * spare * share * share
 }
 
 // Aims at a higher floor, until a matrix comes close enough to show that there's room, or the
@@ -110,11 +119,18 @@ fn Search.is_impossible(self) -> Bool {
 fn Search.converge(edit self) -> Bool {
   for _ in 0..max_steps {
     miss_before = @total_miss()
-    if not (@step() < small_gain * F64(@table.size) * @smoothing) { continue }
+    gain = @step()
+    miss = @total_miss()
+
+    // Misses that are lost in the rounding of the positive part can't be removed, whatever they'd
+    // gain.
+    has_caught_up = gain < small_gain * F64(@table.size) * @smoothing
+      or miss < eigen.noise_floor(@table.size, @split.largest())
+    if not has_caught_up { continue }
     least = @least_smoothing()
     if @smoothing > 2.0 * least {
       @smoothing = max(@smoothing / 10.0, least)
-    } else if not (@total_miss() < miss_before / 2.0) {
+    } else if not (miss < miss_before / 2.0) {
       return true
     }
   }
@@ -146,7 +162,10 @@ fn Search.direction(edit self, misses: [F64]) -> List<F64> {
   // about as small as its least eigenvalue.
   total = matrix.length(misses)
   needed = 1000.0 * @smoothing / @split.magnitude()
-  tolerance = max(needed.clamp(1e-4 * total, 0.1 * total), @noise() / 8.0)
+  tolerance = max(
+    needed.clamp(1e-4 * total, 0.1 * total),
+    eigen.noise_floor(@table.size, max(@split.largest(), @spare)) / 8.0,
+  )
 
   // In those directions, rounding alone would cause long steps unless they were damped.
   damping = 10.0 * (F64.epsilon() * max(@split.largest(), @spare)).powi(2) / @smoothing

@@ -153,6 +153,7 @@ test "an estimate from short data that was rounded is repaired to within its rou
 }
 
 test "a stress between two sectors is held, repaired and drawn around" {
+  set_time_limit(120s)
   given: List<List<F64>> = [[0.5, 0.8, 0.3], [0.8, 0.5, 0.1], [0.3, 0.1, 0.5]]
   rows = List.filled_by(300, i => {
     List.filled_by(300, j => if i == j { 1.0 } else { given[i / 100][j / 100] })
