@@ -35,7 +35,15 @@ pub fn build(size: Size, entry: fn(Int, Int) -> F64) -> Rows {
   List.filled_by(size, i => List.filled_by(size, j => entry(i, j)))
 }
 
-pub fn transpose(rows: [List<F64>]) -> Rows { build(rows.size, (i, j) => rows[j][i]) }
+// This and the next function also take matrices that aren't square.
+pub fn transpose(rows: [List<F64>]) -> Rows {
+  List.filled_by(rows[0].size, j => rows.map(row => row[j]))
+}
+
+// Returns left × rightᵀ.
+pub simd fn row_products(left: [List<F64>], right: [List<F64>]) -> Rows {
+  left.map(row => right.map(other => math.dot(row, other)))
+}
 
 // Multiplies two rows entry by entry.
 pub fn times_each(a: [F64], b: [F64]) -> List<F64> {

@@ -69,7 +69,7 @@ fn Search.new(table: [List<F64>], held: [(Int, Int)], spare: F64) -> Search {
     split,
     smoothing,
     last_smoothing: smoothing,
-    solver: StepSolver(table.size),
+    solver: StepSolver(table.size, cells),
   }
 }
 

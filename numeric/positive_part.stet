@@ -17,7 +17,10 @@ pub type Split { values: List<F64>, vectors: Rows, loadings: Rows }
 
 // How some cells of the positive part respond to a small `add_at` in the same cells. As a matrix
 // with a row and a column for each cell, it's symmetric and positive definite.
-pub type Derivative { split: read Split, cells: [Cell], weights: Rows }
+pub type Derivative { split: read Split, cells: [Cell], smoothing: F64, weights: Rows }
+
+// For each axis, its direction, its squared loadings, and those times the derivative's weights.
+pub type Axes { pub readonly directions: Rows, squares: Rows, weighted: Rows }
 
 // Adds each amount to its cell and to the mirror image, so a cell on the diagonal gets it twice.
 pub fn add_at(edit rows: Rows, cells: [Cell], amounts: [F64]) {
@@ -45,9 +48,8 @@ pub simd fn Split.entries(self, cells: [Cell], smoothing: F64) -> List<F64> {
 }
 
 // All of the positive part.
-pub simd fn Split.whole(self, smoothing: F64) -> Rows {
-  weighted = @weighted_loadings(smoothing)
-  matrix.build(weighted.size, (i, j) => math.dot(weighted[i], @loadings[j]))
+pub fn Split.whole(self, smoothing: F64) -> Rows {
+  matrix.row_products(@weighted_loadings(smoothing), @loadings)
 }
 
 fn Split.weighted_loadings(self, smoothing: F64) -> Rows {
@@ -61,7 +63,7 @@ pub fn Split.derivative(self, cells: [Cell], smoothing: F64) -> Derivative {
   kept = @values.map(value => positive(value, smoothing))
   spans = @values.map(value => span(value, smoothing))
   weights = matrix.build(@values.size, (a, b) => (kept[a] + kept[b]) / (spans[a] + spans[b]))
-  Derivative { split: self, cells, weights }
+  Derivative { split: self, cells, smoothing, weights }
 }
 
 // The change in each cell of the positive part, when these amounts are added.
@@ -93,6 +95,22 @@ pub simd fn Derivative.rough_diagonal(self) -> List<F64> {
   squares = @split.loadings.map(row => matrix.times_each(row, row))
   weighted = squares.map(row => @weigh(row))
   @cells.map(((i, j)) => math.dot(weighted[i], squares[j]) * if i == j { 2.0 } else { 1.0 })
+}
+
+// The principal axes of some variables, which are the eigenvectors of their own positive part.
+pub fn Derivative.axes(self, variables: [Int]) -> Axes {
+  loadings = variables.map(i => @split.loadings[i])
+  kept = @split.values.map(value => positive(value, @smoothing))
+  own = matrix.row_products(loadings.map(row => matrix.times_each(row, kept)), loadings)
+  directions = eigen.decompose(own).1
+  turned = matrix.row_products(directions, matrix.transpose(loadings))
+  squares = turned.map(row => matrix.times_each(row, row))
+  Axes { directions, weighted: squares.map(row => @weigh(row)), squares }
+}
+
+// Like `rough_diagonal`, for the cells between these axes and others.
+pub fn Axes.rough_responses(self, columns: Axes) -> Rows {
+  matrix.row_products(@weighted, columns.squares)
 }
 
 // The derivative as a matrix, with each row ending at the diagonal. The cells must be in order.

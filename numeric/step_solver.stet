@@ -1,13 +1,14 @@
 // Solves the linear system of each Newton step, which has an unknown for each fixed cell.
 //
-// Conjugate gradients usually need only the system's diagonal to guide them. When held entries
+// Conjugate gradients usually need only the rough solution in guide.stet. When held entries
 // leave little room, that can take almost any number of steps. So once they've done as much work as
 // factoring the system would take, it's factored, and that factor guides them until it's too stale.
 
 import math
 import ./conjugate { Solution }
+import ./guide { Layout }
 import ./matrix { Rows }
-import ./positive_part { Derivative }
+import ./positive_part { Cell, Derivative }
 
 // A fresh factor is exact but for rounding, so more steps than this wouldn't help.
 const steps_with_fresh_factor = 20
@@ -19,10 +20,10 @@ const rows_per_pass = 32
 const negligible = 1e-13
 
 // `factor` is empty until one is needed. Each of its rows ends at the diagonal.
-pub type StepSolver { variable_count: Size, factor: Rows }
+pub type StepSolver { variable_count: Size, layout: Layout, factor: Rows }
 
-pub fn StepSolver.new(variable_count: Size) -> StepSolver {
-  StepSolver { variable_count, factor: [] }
+pub fn StepSolver.new(variable_count: Size, cells: [Cell]) -> StepSolver {
+  StepSolver { variable_count, layout: Layout(variable_count, cells), factor: [] }
 }
 
 // Returns the amounts for which the derivative, with `damping` added to its diagonal, gives
@@ -50,7 +51,7 @@ fn StepSolver.iterate(
   tolerance: F64,
   max_steps: Int,
 ) -> Solution {
-  scales = derivative.rough_diagonal().map(entry => 1.0 / (entry + damping))
+  rough = @layout.guide(derivative, damping)
   conjugate.solve(
     wanted,
     tolerance,
@@ -61,7 +62,7 @@ fn StepSolver.iterate(
       changes
     },
     residual => {
-      if @factor.is_empty() { matrix.times_each(residual, scales) } else { undo(@factor, residual) }
+      if @factor.is_empty() { rough.apply(residual) } else { undo(@factor, residual) }
     },
   )
 }
