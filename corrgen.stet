@@ -170,6 +170,19 @@ pub fn draw_covariance_with_eigenvalues(edit rng: Rng, eigenvalues: [F64]) -> Co
 // The table has the form of a reference, except that its correlations may be from -2 to 2.
 pub fn repair(rows: [List<F64>], held: [(Int, Int)] = [], floor: F64 = 0.0) -> (Correlation, Report)
     fails Problem {
+  spec is_table = repairs.has_table_form(rows)
+
+  claim terminates
+  claim (succeeds or fails :cannot_hold)
+    == (is_table and 0.0 <= floor <= 1.0 and repairs.are_pairs(held, rows.size))
+  claim (fails :bad_floor(_)) == (is_table and not (0.0 <= floor <= 1.0))
+  claim (fails :bad_pair(_, _))
+    == (is_table and 0.0 <= floor <= 1.0 and not repairs.are_pairs(held, rows.size))
+  claim if succeeds { repairs.keeps_correlations(result.0.matrix, rows, held) }
+  claim if succeeds {
+    report.is_largest_move(result.1.largest_move, repairs.without_rounding(rows), result.0.matrix)
+  }
+
   repairs.correlations(rows, held, floor)
 }
 
@@ -180,6 +193,16 @@ pub fn repair_covariance(
   held: [(Int, Int)] = [],
   floor: F64 = 0.0,
 ) -> (Covariance, Report) fails Problem {
+  spec is_table = covariance.has_covariance_form(rows, 2.0)
+
+  claim terminates
+  claim (succeeds or fails :cannot_hold)
+    == (is_table and 0.0 <= floor <= 1.0 and repairs.are_pairs(held, rows.size))
+  claim (fails :bad_floor(_)) == (is_table and not (0.0 <= floor <= 1.0))
+  claim (fails :bad_pair(_, _))
+    == (is_table and 0.0 <= floor <= 1.0 and not repairs.are_pairs(held, rows.size))
+  claim if succeeds { repairs.keeps_covariances(result.0.matrix, rows, held) }
+
   repairs.covariances(rows, held, floor)
 }
 

@@ -65,6 +65,9 @@ pub fn Covariance.of(rows: [List<F64>]) -> Covariance fails Problem {
 // Checks a table's form, with correlations of up to `limit`, and returns its deviations and its
 // correlations. They may still have rounding errors or a negative eigenvalue.
 internal fn take_apart(rows: [List<F64>], limit: F64) -> (List<F64>, Rows) fails Problem {
+  proved require 1.0 <= limit <= 2.0
+  claim succeeds == has_covariance_form(rows, limit)
+
   reference.check_square_and_finite(rows)
   for i, row in rows {
     invariant every k in 0..i { rows[k][k] == 0.0 or is_normal(rows[k][k]) }
@@ -233,7 +236,7 @@ spec fn is_scaled(entry: F64, level: F64, scale: F64) -> Bool {
 }
 
 // Whether a table has what a covariance matrix needs, apart from having no negative eigenvalue.
-spec fn has_covariance_form(rows: [List<F64>], limit: F64) -> Bool {
+internal spec fn has_covariance_form(rows: [List<F64>], limit: F64) -> Bool {
   is_finite_square(rows)
     and (every i in 0..rows.size { rows[i][i] == 0.0 or is_normal(rows[i][i]) })
     and every i in 0..rows.size {

@@ -4,10 +4,10 @@
 import ./correlation { Correlation }
 import ./covariance { Covariance }
 import ./numeric/eigen
-import ./numeric/matrix { Rows }
+import ./numeric/matrix { Rows, is_square }
 import ./numeric/nearest
 import ./problem { Problem }
-import ./reference { input_tolerance }
+import ./reference { has_sound_pairs, has_unit_diagonal, input_tolerance, is_finite_square }
 import ./report { Report }
 
 // Stresses and pairwise estimates overshoot 1, but a number beyond this isn't a correlation at all.
@@ -63,6 +63,10 @@ fn scaled_back(
 }
 
 fn check_request(size: Int, held: [(Int, Int)], floor: F64) fails Problem {
+  claim succeeds == (0.0 <= floor <= 1.0 and are_pairs(held, size))
+  claim (fails :bad_floor(_)) == not (0.0 <= floor <= 1.0)
+  claim if fails { fails :bad_floor(_) or fails :bad_pair(_, _) }
+
   if not (0.0 <= floor <= 1.0) { fail :bad_floor(floor) }
   for (i, j) in held {
     if not (0 <= i < size and 0 <= j < size and i != j) { fail :bad_pair(i, j) }
@@ -70,7 +74,19 @@ fn check_request(size: Int, held: [(Int, Int)], floor: F64) fails Problem {
 }
 
 // Removes the errors that `Correlation.of` would, but keeps a real overshoot.
-fn without_rounding(rows: [List<F64>]) -> Rows {
+internal fn without_rounding(rows: [List<F64>]) -> Rows {
+  claim if is_square(rows, rows.size) {
+    is_square(result, rows.size) and every i in 0..rows.size {
+      every j in 0..i {
+        is_rounded_past_one = 1.0 < rows[i][j].abs() <= 1.0 + 1e-10
+        identical(
+          result[i][j],
+          if is_rounded_past_one { rows[i][j].clamp(-1.0, 1.0) } else { rows[i][j] },
+        )
+      }
+    }
+  }
+
   matrix.build(rows.size, (i, j) => {
     if i == j { return 1.0 }
     entry = rows[max(i, j)][min(i, j)]
@@ -80,6 +96,9 @@ fn without_rounding(rows: [List<F64>]) -> Rows {
 
 // `smallest` is the table's smallest eigenvalue.
 fn nearest_valid(table: Rows, held: [(Int, Int)], floor: F64, smallest: F64) -> Correlation? {
+  proved require is_square(table, table.size), are_pairs(held, table.size)
+  claim if result is some(valid) { keeps_correlations(valid.matrix, table, held) }
+
   // With no floor, the check on a reference decides alone, so that the two never disagree.
   if (floor == 0.0 or smallest >= floor - input_tolerance) and as_reference(table) is some(valid) {
     return valid
@@ -100,9 +119,24 @@ fn nearest_valid(table: Rows, held: [(Int, Int)], floor: F64, smallest: F64) -> 
 
 // Makes a symmetric table with a unit diagonal, whose held entries are from `table`, and whose
 // others are from below the diagonal of `found`.
-fn with_held(take found: Rows, table: [List<F64>], held: [(Int, Int)]) -> Rows {
-  for (i, j) in held { found[max(i, j)][min(i, j)] = table[max(i, j)][min(i, j)] }
-  matrix.build(table.size, (i, j) => if i == j { 1.0 } else { found[max(i, j)][min(i, j)] })
+fn with_held(found: [List<F64>], table: [List<F64>], held: [(Int, Int)]) -> Rows {
+  proved require is_square(table, table.size), are_pairs(held, table.size)
+  claim is_square(result, table.size)
+  claim every (i, j) in held {
+    identical(result[max(i, j)][min(i, j)], table[max(i, j)][min(i, j)])
+  }
+
+  var rows = matrix.build(table.size, (i, j) => found[i][j])
+  for at, (i, j) in held {
+    invariant is_square(rows, table.size)
+    invariant every (k, l) in held[..at] {
+      identical(rows[max(k, l)][min(k, l)], table[max(k, l)][min(k, l)])
+    }
+
+    rows[max(i, j)][min(i, j)] = table[max(i, j)][min(i, j)]
+  }
+
+  matrix.build(table.size, (i, j) => if i == j { 1.0 } else { rows[max(i, j)][min(i, j)] })
 }
 
 fn as_reference(rows: [List<F64>]) -> Correlation? {
@@ -114,4 +148,46 @@ fn smallest_eigenvalue(rows: [List<F64>]) -> F64 {
   values = eigen.values(rows)
   smallest = values[values.size - 1]
   if smallest.abs() <= eigen.noise_floor(values.size, values[0]) { 0.0 } else { smallest }
+}
+
+internal spec fn has_table_form(rows: [List<F64>]) -> Bool {
+  is_finite_square(rows) and has_unit_diagonal(rows) and has_sound_pairs(rows, 2.0)
+}
+
+// Whether each pair names two different variables of a table of this size.
+internal spec fn are_pairs(held: [(Int, Int)], size: Int) -> Bool {
+  every pair in held {
+    0 <= pair.0 < size and 0 <= pair.1 < size and pair.0 != pair.1
+  }
+}
+
+// Whether each held entry is the table's, from below its diagonal. Only one that was beyond -1 or 1
+// by rounding may differ.
+internal spec fn keeps_correlations(
+  repaired: [List<F64>],
+  rows: [List<F64>],
+  held: [(Int, Int)],
+) -> Bool {
+  is_square(rows, rows.size)
+    and is_square(repaired, rows.size)
+    and are_pairs(held, rows.size)
+    and every pair in held {
+      given = rows[max(pair.0, pair.1)][min(pair.0, pair.1)]
+      given.abs() <= 1.0 + 1e-10 and repaired[pair.0][pair.1] == given.clamp(-1.0, 1.0)
+    }
+}
+
+// Whether the variances, and the held entries from below the diagonal, have all the same bits.
+internal spec fn keeps_covariances(
+  repaired: [List<F64>],
+  rows: [List<F64>],
+  held: [(Int, Int)],
+) -> Bool {
+  is_square(rows, rows.size)
+    and is_square(repaired, rows.size)
+    and are_pairs(held, rows.size)
+    and (every i in 0..rows.size { identical(repaired[i][i], rows[i][i]) })
+    and every pair in held {
+      identical(repaired[pair.0][pair.1], rows[max(pair.0, pair.1)][min(pair.0, pair.1)])
+    }
 }

@@ -1,6 +1,6 @@
 // What a repair changed.
 
-import ./numeric/matrix
+import ./numeric/matrix { is_square }
 
 // Its figures are those of the correlations, even for a covariance table.
 pub data Report {
@@ -27,6 +27,9 @@ pub Report is Shown {
 }
 
 internal fn compare(before: [List<F64>], after: [List<F64>], smallest_before: F64) -> Report {
+  proved require is_square(before, before.size), is_square(after, before.size)
+  claim is_largest_move(result.largest_move, before, after)
+
   changes = matrix.build(before.size, (i, j) => after[i][j] - before[i][j])
   Report {
     distance: matrix.length(changes.map(row => matrix.length(row))),
@@ -36,9 +39,18 @@ internal fn compare(before: [List<F64>], after: [List<F64>], smallest_before: F6
 }
 
 fn largest_move(before: [List<F64>], after: [List<F64>]) -> Move? {
+  proved require is_square(before, before.size), is_square(after, before.size)
+  claim is_largest_move(result, before, after)
+
   var largest: Move? = none, furthest = 0.0
   for i in 0..before.size {
+    invariant is_largest_before(largest, before, after, i, 0)
+    invariant identical(furthest, length_of(largest))
+
     for j in 0..i {
+      invariant is_largest_before(largest, before, after, i, j)
+      invariant identical(furthest, length_of(largest))
+
       change = (after[i][j] - before[i][j]).abs()
       if change > furthest {
         largest = Move { row: i, column: j, old_value: before[i][j], new_value: after[i][j] }
@@ -48,4 +60,52 @@ fn largest_move(before: [List<F64>], after: [List<F64>]) -> Move? {
   }
 
   largest
+}
+
+// Whether this is the entry below the diagonal that changed most, and the first of any that tie.
+internal spec fn is_largest_move(largest: Move?, before: [List<F64>], after: [List<F64>]) -> Bool {
+  is_largest_before(largest, before, after, before.size, 0)
+}
+
+// The same, among the entries that come before this row and column.
+spec fn is_largest_before(
+  largest: Move?,
+  before: [List<F64>],
+  after: [List<F64>],
+  row: Int,
+  column: Int,
+) -> Bool {
+  is_square(before, before.size)
+    and is_square(after, before.size)
+    and (every i in 0..before.size {
+      every j in 0..i {
+        if comes_before(i, j, row, column) {
+          not ((after[i][j] - before[i][j]).abs() > length_of(largest))
+        }
+      }
+    })
+    and if largest is some(move) {
+      0 <= move.column < move.row < before.size
+        and comes_before(move.row, move.column, row, column)
+        and identical(move.old_value, before[move.row][move.column])
+        and identical(move.new_value, after[move.row][move.column])
+        and length_of(largest) > 0.0
+        and every i in 0..before.size {
+          every j in 0..i {
+            if comes_before(i, j, move.row, move.column) {
+              not ((after[i][j] - before[i][j]).abs() >= length_of(largest))
+            }
+          }
+        }
+    } else {
+      true
+    }
+}
+
+spec fn comes_before(i: Int, j: Int, row: Int, column: Int) -> Bool {
+  i < row or (i == row and j < column)
+}
+
+spec fn length_of(largest: Move?) -> F64 {
+  if largest is some(move) { (move.new_value - move.old_value).abs() } else { 0.0 }
 }
