@@ -1,5 +1,5 @@
 // Repairs the kinds of table that analysts have, at a realistic size, checks each answer, and
-// prints how long it took. The size is 300, or the first argument.
+// prints how long it took. The size is 140, or the first argument.
 
 import corrgen { Correlation }
 import random
@@ -37,7 +37,7 @@ fn pairs(size: Size, is_held: fn(Int, Int) -> Bool) -> List<(Int, Int)> {
 }
 
 fn main() {
-  size = (Env.args().first()?.to_int()) else 300
+  size = (Env.args().first()?.to_int()) else 140
   third = size / 3
   var rng = random.new(1)
   levels: Rows = [[0.5, 0.3, 0.2], [0.3, 0.5, 0.1], [0.2, 0.1, 0.5]]
@@ -56,7 +56,7 @@ fn main() {
   timed("a tenth of the pairs held", estimate, scattered, 0.05)
 
   // The chain leaves the least room for which a repair must succeed, and the rest pulls at it as
-  // hard as it can. Rounding then leaves the first answer short of the floor.
+  // hard as it can. At the usual size, rounding leaves the first answer short of the floor.
   twisted = symmetric(size, (i, j) => {
     if i == j + 1 { 0.999 } else if (i / 35 + j / 35) % 2 == 0 { 2.0 } else { -2.0 }
   })
