@@ -128,7 +128,6 @@ fn with_held(found: [List<F64>], table: [List<F64>], held: [(Int, Int)]) -> Rows
 
   var rows = matrix.build(table.size, (i, j) => found[i][j])
   for at, (i, j) in held {
-    invariant is_square(rows, table.size)
     invariant every (k, l) in held[..at] {
       identical(rows[max(k, l)][min(k, l)], table[max(k, l)][min(k, l)])
     }

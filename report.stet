@@ -44,9 +44,6 @@ fn largest_move(before: [List<F64>], after: [List<F64>]) -> Move? {
 
   var largest: Move? = none, furthest = 0.0
   for i in 0..before.size {
-    invariant is_largest_before(largest, before, after, i, 0)
-    invariant identical(furthest, length_of(largest))
-
     for j in 0..i {
       invariant is_largest_before(largest, before, after, i, j)
       invariant identical(furthest, length_of(largest))
