@@ -1,5 +1,5 @@
 # corrgen
-A Stet package that draws valid correlation and covariance matrices, for stress-testing a risk model or an estimator. A table filled with random correlations is almost never one that real data could have. These always are, and you choose their kind.
+A Stet package that draws valid correlation and covariance matrices, for stress-testing a risk model or an estimator. A table filled with random correlations is almost never one that real data could have. These always are, and you choose their kind. It can also repair an invalid table of your own.
 
 Add it with `stet add PATH/TO/THIS/FOLDER stats/corrgen`, and then:
 
@@ -44,7 +44,8 @@ Each draw takes a `random.Rng` first, as `edit rng`, so a seed repeats its matri
 | `draw_covariance_near(rng, center, degrees)` | A Wishart draw whose mean is the covariance matrix `center`. |
 | `draw_covariance_with_eigenvalues(rng, eigenvalues)` | A covariance matrix that has them. They can have any total. |
 | `Covariance.from_deviations(correlations, deviations)` | Any correlation matrix, scaled by standard deviations. |
-| `Correlation.of(rows)`, `Covariance.of(rows)` | Your own matrix, once it's checked. It may be singular. Rounding errors of up to 1e-10 are allowed, unless together they take an eigenvalue below -1e-10, so give a singular matrix with all its digits. |
+| `Correlation.of(rows)`, `Covariance.of(rows)` | Your own matrix, once it's checked. It may be singular. Rounding errors of up to 1e-10 are allowed, unless together they take an eigenvalue below -1e-10, so give a singular matrix with all its digits, or repair it. |
+| `repair(rows, held, floor)`, `repair_covariance(rows, held, floor)` | The valid matrix that's nearest to your table, and a report. See [Repairs](#repairs). |
 
 A `Correlation` or a `Covariance` has:
 - `matrix`, and a lower triangular `factor` for which factor × factorᵀ is the matrix. Both are lists of rows.
@@ -53,12 +54,64 @@ A `Correlation` or a `Covariance` has:
 
 An eigenvalue under about 2e-15 √size times the largest is given as 0. So if a covariance matrix's variables are in very different units, take its rank and smallest eigenvalue from `conditioning()`, which doesn't lose them.
 
+Chosen eigenvalues are kept to within rounding of the largest. Ones that are further apart aren't refused, so `[1e12, 1e-4]` gives a singular covariance matrix.
+
 A call that's refused fails with a `corrgen.Problem`, which you can print or match on. problem.stet lists the cases.
 
 Time grows with the cube of the size. On one core, a draw takes about 2 µs for 5 variables, 0.1 ms for 50, 0.1 to 0.7 s for 1,000, and 10 to 60 s for 4,000. The summary is worked out when you ask for it, and takes about as long again. Memory grows with the square of the size: an even draw of 4,000 variables needs 0.5 GB.
 
+## Repairs
+A table that was stressed, estimated pair by pair or rounded for print is often invalid, and is refused as a reference. It's repaired only if you ask:
+
+```stet
+import random
+import stats/corrgen
+
+fn main() {
+  // The first pair is stressed to 0.9, which the other two correlations contradict.
+  rows: List<List<F64>> = [[1.0, 0.9, 0.7], [0.9, 1.0, -0.4], [0.7, -0.4, 1.0]]
+
+  // Hold the stress, and move the rest as little as leaves no eigenvalue below 0.05.
+  (stressed, report) = corrgen.repair(rows, held: [(0, 1)], floor: 0.05)
+  Console.print("{stressed.matrix[0]}")  // 1, exactly 0.9, and about 0.2925
+  Console.print("{report}")
+
+  var rng = random.new(42)
+  drawn = corrgen.draw_near(edit rng, stressed, 60)
+  Console.print("{drawn.matrix[0][1]}")
+}
+```
+
+The answer is an ordinary `Correlation`. Among the valid matrices that keep the held entries exactly and have no eigenvalue below the floor, it's the nearest to your table, to 1e-6 in each entry. The floor is from 0 to 1, and is met to 1e-10. By default nothing is held and the floor is 0, which leaves a repaired matrix singular. A valid reference that meets the floor comes back unchanged.
+
+The `Report` has:
+- `distance`, the root of the sum of squared changes over the whole table.
+- `smallest_eigenvalue_before`.
+- `largest_move`, with the `row`, `column`, `old_value` and `new_value` of the entry below the diagonal that moved most. An exact tie goes to the lowest row, then column. It's none if nothing moved.
+
+`repair_covariance` repairs a table's correlations, and keeps its variances and held covariances exactly. Its floor and report speak of the correlations, so units don't matter.
+
+A repair is refused for the first of these that applies:
+1. The table has the wrong form for a reference, except that its correlations may be from -2 to 2. Rounding errors are removed as from a reference, before anything is held.
+2. `bad_floor`: the floor isn't a number from 0 to 1.
+3. `bad_pair`: a pair is outside the table or on its diagonal.
+4. `cannot_hold`: no valid matrix has both the held entries and the floor.
+
+**The limit.** A repair succeeds if nothing is held, or if it would also be possible with a floor 0.001 higher. With less room than that, it may be refused as `cannot_hold` even though an answer exists. Expect that below about 0.00001, and sooner in a large table. So hold 0.999 and not 1, or 0.9 with a floor of 0.09 and not 0.1.
+
+These times were measured on one core, by test/repairs.stet:
+
+| Table | 100 variables | 300 | 500 |
+|-|-|-|-|
+| Rounded, or random, with nothing held | 0.03 s | 0.4 s | 2 s |
+| Two of three sectors held at 0.85 | 0.08 s | 1.3 s | 7 s |
+| A tenth of the pairs held, at random | 0.08 s | 1.7 s | 12 s |
+| A chain held at 0.999, with the rest at -2 or 2 | 0.2 s | 5 s | 70 s |
+
+It's far slower to hold thousands of pairs that leave little room, while the rest of the table is far from fitting them. With 300 variables, the ones that were tried took from 15 s to 8 minutes, and others may take longer. The search may then need 4 bytes times the square of the number of held pairs, which is 0.4 GB for 10,000.
+
 ## What's proved
-These hold for every call that returns. It isn't proved that a call never panics, or that it ends.
+These hold for every call that returns. It isn't proved that a call never panics, or, except for a repair, that it ends.
 
 **Every matrix**
 - A correlation matrix is exactly symmetric, has exact ones on its diagonal, and has no entry outside -1 to 1. A covariance matrix is exactly symmetric. Each has a lower triangular factor of its own size.
@@ -80,6 +133,13 @@ These hold for every call that returns. It isn't proved that a call never panics
 - `draw_even`, `draw_lkj` and `draw_near` refuse exactly a size outside 1 to 2^24, a concentration that isn't positive and finite, or degrees below 1. `draw_covariance_near` and `draw_in_blocks` refuse such degrees too, and `draw_in_blocks` has the rules of `block_pattern` for its sizes and levels.
 - A covariance draw can fail in only one other way, which is `bad_variance`. Apart from that, a draw that fails has used no random numbers.
 
+**Repairs**
+- A repair always ends, though the proof sets no useful limit on its time.
+- It's refused for its table's form, then its floor, then its pairs, exactly when those are wrong. Any other request succeeds or is refused as `cannot_hold`. Which of the two is only tested.
+- `repair` keeps each held entry, from below the diagonal. Only one that was beyond -1 or 1 by at most 1e-10 is changed, to -1 or 1.
+- `repair_covariance` keeps every bit of the variances, and of each held covariance from below the diagonal.
+- The report of `repair` names the entry below the diagonal that changed most, with its old and new values, and the first of any that tie. It names none only if none changed. This compares the answer with the table once its rounding is removed.
+
 **The summary**
 - The step that clears noise from a list of eigenvalues turns those of at most 8 √size × 2^-52 times the first into 0, and keeps the others. Finding and sorting them is only tested.
 
@@ -92,5 +152,9 @@ If one of these checks failed, the call would panic. It's proved that no matrix 
 - That a reference or a block pattern is accepted just when it has no eigenvalue below -1e-10. slow/thousands.stet tries this with nearly 4,000 variables.
 - That the draws have the right distributions. Even ones are compared with rejection sampling, those near a reference or in blocks with simulated data, and covariances with chosen eigenvalues with a plain rotation. Correlations with chosen eigenvalues are tested to favor no pair of variables and no sign.
 - That a draw has the eigenvalues that were chosen, and that the summary of its conditioning is right. Both are compared with Jacobi's method.
+- That a repair is the nearest matrix. It's compared with Dykstra's method for up to 6 variables, and with known answers for up to 300.
+- That a repair succeeds whenever it must, leaves a valid table unchanged, and is accepted when it's given back.
+- That a repair meets its floor. An answer is returned only once the package's own eigenvalues say so, and the tests check it by Jacobi's method.
+- A report's distance and smallest eigenvalue, all of a covariance repair's report, and that a variable with a variance of 0 keeps its zeros.
 - That a factor has no negative entry on its diagonal.
 - That a refusal names the right place, and that `bad_variance` spares a draw whose variances are in range.

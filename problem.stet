@@ -11,6 +11,7 @@ pub type Problem =
   | not_finite(Int, Int)
   | not_symmetric(Int, Int)
   | diagonal_not_one(Int)
+  // A repair allows -2 to 2, and everything else -1 to 1.
   | correlation_out_of_range(Int, Int)
   // No data could have all of these correlations at once. This is their smallest eigenvalue.
   | not_positive_semidefinite(F64)
