@@ -1,7 +1,7 @@
 # Notes
 
 ## Open questions about the spec
-- **Is rounding removed from an entry that's held?** It is, since a matrix must be exactly symmetric and in range. So a held correlation of 1.0000000000000002 counts as 1, and if a pair's two entries differ by rounding, the one below the diagonal is held.
+- **What should rounding do when the nearest entries don't make a valid matrix?** The ticket asks for the nearest entries from any matrix, but then no factor may exist, and rule 2 outranks it. So that request is refused as `cannot_round`. It's common: at 2 decimals it happens to the repair of 0.9, 0.7 and -0.4, to over half of singular draws, and to most even draws of 50 variables. The other choice is to move some entries past their nearest number. That isn't done, since a matrix is repaired only when that's asked for. A caller can repair with a floor, and then round.
 
 ## Rules that must always hold
 1. Every correlation matrix is exactly symmetric, has exact ones on its diagonal, and has no entry outside -1 to 1.
@@ -13,6 +13,9 @@
 7. A repaired matrix keeps every rule of any other, meets my floor, and is accepted when I give it back as a reference.
 8. What I hold in a repair, and my variances, never change by a single digit.
 9. A repair moves nothing further than the nearest valid matrix needs, and its report truly says what moved.
+10. No entry of a rounded matrix has more decimals than I asked for, so printing it with that many loses nothing.
+11. Rounding a matrix again to the same decimals moves nothing.
+12. A rounding's report truly says what moved.
 
 ## Other rules
 - A block structure is groups of variables, with a chosen level of correlation inside each group and between each pair of groups, and sampling noise around those levels.
@@ -37,7 +40,15 @@
 - A repair takes a table, pairs to hold and a floor for the eigenvalues, from 0 to 1. A pair may come in either order, or repeat. It uses no random numbers.
 - The answer is the nearest valid matrix that keeps the held entries and meets the floor, to 1e-6 in each entry. Distance is the root of the sum of squared differences over the whole table.
 - The floor is met to 1e-10. A valid reference that meets it that closely comes back unchanged.
+- Rounding errors are removed from a table before anything is held. So a held correlation of 1.0000000000000002 counts as 1, and if a pair's two entries differ by rounding, the one below the diagonal is held.
 - The report describes the table once its rounding is removed, so that removal isn't a move. Of entries whose moves are exactly equal, it names the one in the lowest row, and then column.
 - A covariance table's correlations are repaired, and the floor and the report speak of those. A variable whose variance is 0 counts as uncorrelated with the rest, and keeps its covariances of 0.
 - A repair is refused for the first of these: the table's form, as for a reference but with correlations from -2 to 2; the floor; the first pair that's outside the table or on its diagonal; and held entries that can't be kept.
 - A repair must succeed if nothing is held, or if it would also be possible with a floor 0.001 higher. Closer to the limit than that, it may be refused as if the held entries couldn't be kept.
+
+### Rounding to decimals
+- Any correlation matrix can be asked for with 1 to 15 decimals. Any other number is refused first, and the problem gives it. No random numbers are used, and covariances aren't rounded.
+- Each entry goes to the nearest number with that many decimals, and is exactly what typing those digits gives. Nearness is judged by the exact stored value, and an exact tie goes away from zero. No entry is a negative zero.
+- The rounded entries are accepted just when they would be as a reference, so they may be singular. Otherwise the refusal gives their smallest eigenvalue, which is below -1e-10.
+- The report is a repair's, and breaks ties in the same way. A negative zero that becomes 0 hasn't moved.
+- Rounding knows nothing of an earlier repair or draw. It rounds held entries like any others, and may move an eigenvalue below the floor or off a chosen value.
