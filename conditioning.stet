@@ -36,6 +36,13 @@ fn without_noise(values: [F64]) -> List<F64> {
   values.map(value => if value > noise { value } else { 0.0 })
 }
 
+// As in a summary, one that's too small to tell from rounding is given as 0.
+internal fn smallest_eigenvalue(rows: [List<F64>]) -> F64 {
+  values = eigen.values(rows)
+  smallest = values[values.size - 1]
+  if smallest.abs() <= eigen.noise_floor(values.size, values[0]) { 0.0 } else { smallest }
+}
+
 internal fn rank(eigenvalues: [F64]) -> Int { eigenvalues.count(value => value > 0.0) }
 
 internal fn singular(largest: F64, nonzero_count: Int) -> Conditioning {

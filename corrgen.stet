@@ -19,6 +19,7 @@ import ./problem
 import ./reference
 import ./repairs
 import ./report
+import ./rounding
 import ./spectrum
 
 pub type Conditioning = conditioning.Conditioning
@@ -204,6 +205,13 @@ pub fn repair_covariance(
   claim if succeeds { repairs.keeps_covariances(result.0.matrix, rows, held) }
 
   repairs.covariances(rows, held, floor)
+}
+
+// Rounds each entry to the nearest number with this many decimals, from 1 to 15, and reports what
+// moved. It fails with `cannot_round` if those entries aren't a valid matrix, as is common for one
+// that's singular or nearly so. Repairing it with a floor first makes room for the rounding.
+pub fn round(given: Correlation, decimals: Int) -> (Correlation, Report) fails Problem {
+  rounding.to_decimals(given, decimals)
 }
 
 // Makes the covariance matrix whose factor is `lower`, with each row multiplied by its scale.

@@ -28,6 +28,10 @@ pub type Problem =
   | bad_pair(Int, Int)
   // No valid matrix has both the held entries and the floor, or only barely.
   | cannot_hold
+  // The number of decimals to round to isn't from 1 to 15.
+  | bad_decimals(Int)
+  // The rounded entries wouldn't be a valid matrix. This is their smallest eigenvalue.
+  | cannot_round(F64)
 
 pub Problem is Shown {
   fn text(self) -> Text {
@@ -51,6 +55,9 @@ pub Problem is Shown {
       :bad_floor(floor) => "the floor is {floor}, but must be from 0 to 1"
       :bad_pair(i, j) => "can't hold entry [{i}][{j}]: it's outside the table or on its diagonal"
       :cannot_hold => "the held entries leave no room for a valid matrix with this floor"
+      :bad_decimals(decimals) => "can't round to {decimals} decimals: it must be from 1 to 15"
+      :cannot_round(smallest) =>
+        "rounding would leave an eigenvalue of {smallest}: repair the matrix with a floor first"
     }
   }
 }

@@ -1,9 +1,9 @@
 // Repairs a table to the nearest valid matrix. numeric/nearest.stet proposes an answer, and it's
 // accepted here only as a reference would be.
 
+import ./conditioning
 import ./correlation { Correlation }
 import ./covariance { Covariance }
-import ./numeric/eigen
 import ./numeric/matrix { Rows, is_square }
 import ./numeric/nearest
 import ./problem { Problem }
@@ -25,7 +25,7 @@ internal fn correlations(rows: [List<F64>], held: [(Int, Int)], floor: F64) -> (
   check_request(rows.size, held, floor)
 
   table = without_rounding(rows)
-  smallest = smallest_eigenvalue(table)
+  smallest = conditioning.smallest_eigenvalue(table)
   repaired = nearest_valid(table, held, floor, smallest) else fail :cannot_hold
   summary = report.compare(table, repaired.matrix, smallest)
   (repaired, summary)
@@ -37,7 +37,7 @@ internal fn covariances(rows: [List<F64>], held: [(Int, Int)], floor: F64) -> (C
   check_request(rows.size, held, floor)
 
   table = without_rounding(scaled)
-  smallest = smallest_eigenvalue(table)
+  smallest = conditioning.smallest_eigenvalue(table)
   found = nearest_valid(table, held, floor, smallest) else fail :cannot_hold
   repaired = Covariance.of(scaled_back(rows, deviations, table, found.matrix)) catch _ {
     panic("repaired correlations are no longer valid in their units")
@@ -109,7 +109,7 @@ fn nearest_valid(table: Rows, held: [(Int, Int)], floor: F64, smallest: F64) -> 
   for _ in 0..max_searches {
     rows = with_held(try nearest.find(rows, held, floor), table, held)
     if as_reference(rows) is some(valid)
-        and smallest_eigenvalue(valid.matrix) >= floor - input_tolerance / 2.0 {
+        and conditioning.smallest_eigenvalue(valid.matrix) >= floor - input_tolerance / 2.0 {
       return valid
     }
   }
@@ -140,13 +140,6 @@ fn with_held(found: [List<F64>], table: [List<F64>], held: [(Int, Int)]) -> Rows
 
 fn as_reference(rows: [List<F64>]) -> Correlation? {
   Correlation.of(rows) catch _ { none }
-}
-
-// As in a summary, one that's too small to tell from rounding is given as 0.
-fn smallest_eigenvalue(rows: [List<F64>]) -> F64 {
-  values = eigen.values(rows)
-  smallest = values[values.size - 1]
-  if smallest.abs() <= eigen.noise_floor(values.size, values[0]) { 0.0 } else { smallest }
 }
 
 internal spec fn has_table_form(rows: [List<F64>]) -> Bool {

@@ -1,4 +1,4 @@
-// What a repair changed.
+// What a repair or a rounding changed.
 
 import ./numeric/matrix { is_square }
 

@@ -1,0 +1,111 @@
+import corrgen { Correlation, Move, Report }
+import random
+import ./checks { equicorrelated, expect_valid, three }
+
+fn round_three(entries: [F64], decimals: Int) -> (Correlation, Report) {
+  corrgen.round(Correlation.of(three(entries)), decimals)
+}
+
+// The bits are compared, so that a negative zero doesn't pass for 0.
+fn expect_entries(rounded: Correlation, expected: [F64]) {
+  expect_valid(rounded)
+  for k, (i, j) in [(1, 0), (2, 0), (2, 1)] {
+    expect rounded.matrix[i][j].bits() == expected[k].bits()
+  }
+}
+
+test "a matrix is rounded, with a report and a summary of its own" {
+  (rounded, report) = round_three([0.61803, -0.27449, 0.10562], 2)
+  expect_entries(rounded, [0.62, -0.27, 0.11])
+  expect report.distance.is_near(0.0092979, 1e-6)
+  expect report.smallest_eigenvalue_before.is_near(0.2801108, 1e-6)
+  expect report.largest_move == Move { row: 2, column: 0, old_value: -0.27449, new_value: -0.27 }
+  expect rounded.conditioning().smallest_eigenvalue.is_near(0.2785783, 1e-6)
+}
+
+test "the factor is that of the rounded entries" {
+  rounded = round_three([0.61803, -0.27449, 0.10562], 1).0
+  expect_entries(rounded, [0.6, -0.3, 0.1])
+  factor: List<List<F64>> = [[1.0, 0.0, 0.0], [0.6, 0.8, 0.0], [-0.3, 0.35, 0.8874120]]
+  expect checks.distance(rounded.factor, factor) < 1e-6
+}
+
+test "the entry that moves most depends on the decimals" {
+  (rounded, report) = round_three([0.61803, -0.27449, 0.10562], 4)
+  expect_entries(rounded, [0.618, -0.2745, 0.1056])
+  expect report.largest_move == Move { row: 1, column: 0, old_value: 0.61803, new_value: 0.618 }
+}
+
+test "only an exact tie goes away from zero, and a zero isn't negative" {
+  expect_entries(round_three([0.125, -0.375, -0.004], 2).0, [0.13, -0.38, 0.0])
+  expect_entries(round_three([0.285, 0.145, 0.005], 2).0, [0.28, 0.14, 0.01])
+}
+
+test "a matrix that has few enough decimals comes back exactly" {
+  decimals = each(1, 15)
+  (rounded, report) = round_three([0.8, -0.3, 0.1], decimals)
+  expect_entries(rounded, [0.8, -0.3, 0.1])
+  expect report.distance == 0.0 and report.largest_move is none
+  expect report.smallest_eigenvalue_before.is_near(0.1090049, 1e-6)
+
+  single = Correlation.of([[1.0]])
+  expect corrgen.round(single, decimals)
+    == (single, Report { distance: 0.0, smallest_eigenvalue_before: 1.0, largest_move: none })
+}
+
+test "a negative zero loses its sign, which isn't a move" {
+  (rounded, report) = round_three([0.8, -0.0, 0.1], 1)
+  expect_entries(rounded, [0.8, 0.0, 0.1])
+  expect report.distance == 0.0 and report.largest_move is none
+}
+
+test "a repaired matrix is rounded and drawn around" {
+  repaired = corrgen.repair(three([0.9, 0.7, -0.4]), [(0, 1)], 0.05).0
+  rounded = corrgen.round(repaired, 3).0
+  expect_entries(rounded, [0.9, 0.292, -0.012])
+  expect rounded.conditioning().smallest_eigenvalue.is_near(0.0502375, 1e-6)
+  var rng = random.new(1)
+  expect corrgen.draw_near(edit rng, rounded, 60).conditioning().rank == 3
+}
+
+test "a large block pattern is rounded, and the first of its largest moves is named" {
+  set_time_limit(120s)
+  pattern = corrgen.block_pattern([300, 200], [[0.6666, 0.2049], [0.2049, 0.4444]])
+  (rounded, report) = corrgen.round(pattern, 2)
+  expect rounded.matrix == corrgen.block_pattern([300, 200], [[0.67, 0.2], [0.2, 0.44]]).matrix
+  expect rounded.conditioning().smallest_eigenvalue.is_near(0.33, 1e-6)
+  expect report.distance.is_near(2.1653314, 1e-6)
+  expect report.largest_move == Move { row: 300, column: 0, old_value: 0.2049, new_value: 0.2 }
+}
+
+test "decimals outside 1 to 15 are refused" {
+  decimals = each(0, -1, 16, Int.min_value(), Int.max_value())
+  expect round_three([0.8, -0.3, 0.1], decimals) fails :bad_decimals(given) and given == decimals
+}
+
+test "entries that would be invalid once rounded are refused, with their smallest eigenvalue" {
+  // These have an eigenvalue of 1 - 6 × 0.166, and would have one of 1 - 6 × 0.17.
+  given = Correlation.of(equicorrelated(7, -0.166))
+  expect corrgen.round(given, 2) fails :cannot_round(smallest) and smallest.is_near(-0.02, 1e-12)
+  expect corrgen.round(given, 3).0 == given
+
+  singular = corrgen.repair(three([0.9, 0.7, -0.4])).0
+  expect corrgen.round(singular, 2) fails :cannot_round(_)
+}
+
+test "a matrix may become singular, or stop being so" {
+  ones = corrgen.round(Correlation.of(equicorrelated(4, 0.996)), 2).0
+  expect_valid(ones)
+  expect ones.matrix == equicorrelated(4, 1.0) and ones.conditioning().rank == 1
+
+  (rounded, report) = corrgen.round(Correlation.of(equicorrelated(4, -1.0 / 3.0)), 2)
+  expect report.smallest_eigenvalue_before == 0.0
+  expect rounded.conditioning().smallest_eigenvalue.is_near(0.01, 1e-12)
+}
+
+test "the rounded entries may have an eigenvalue down to -1e-10, as a reference may" {
+  // The smallest eigenvalue is 1 - 6 × 0.16666666667 with 11 decimals, and -2e-10 with 10.
+  given = Correlation.of(equicorrelated(7, -1.0 / 6.0))
+  expect_valid(corrgen.round(given, 11).0, 1e-10)
+  expect corrgen.round(given, 10) fails :cannot_round(smallest) and smallest.is_near(-2e-10, 1e-14)
+}
