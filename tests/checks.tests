@@ -1,6 +1,6 @@
 // Plain versions of the rules, which share no code with the package.
 
-import corrgen { Correlation, Covariance }
+import corrgen { Correlation, Covariance, Report }
 import math
 import random { Rng }
 
@@ -119,6 +119,21 @@ pub fn distance(first: [List<F64>], second: [List<F64>]) -> F64 {
   }
 
   total.sqrt()
+}
+
+pub fn expect_true_report(report: Report, before: [List<F64>], after: [List<F64>]) {
+  expect report.distance.is_near(distance(before, after), 1e-12 * report.distance)
+  expect report.smallest_eigenvalue_before.is_near(plain_eigenvalues(before)[0], 1e-11)
+  expect (report.largest_move is none) == (before == after)
+  move = report.largest_move else return
+  expect move.column < move.row
+  expect move.old_value == before[move.row][move.column]
+  expect move.new_value == after[move.row][move.column]
+  for i, row in after {
+    for j, entry in row {
+      expect (entry - before[i][j]).abs() <= (move.new_value - move.old_value).abs()
+    }
+  }
 }
 
 // Draws a table and pairs to hold that would be possible with a floor of `floor + room`. The held

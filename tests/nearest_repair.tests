@@ -1,6 +1,6 @@
 // Compares repairs with answers that are found in other ways.
 
-import corrgen { Correlation, Report }
+import corrgen { Correlation }
 import math
 import random
 import ./checks { SmallSize, equicorrelated, expect_valid, plain_eigenvalues, random_request }
@@ -18,24 +18,9 @@ fn checked_repair(rows: Rows, held: [(Int, Int)], floor: F64) -> Rows {
   expect plain_eigenvalues(repaired.matrix)[0] >= floor - 1e-10
   expect Correlation.of(repaired.matrix) == repaired
   for (i, j) in held { expect repaired.matrix[i][j].bits() == rows[i][j].bits() }
-  expect_true_report(report, rows, repaired.matrix)
+  checks.expect_true_report(report, rows, repaired.matrix)
   expect corrgen.repair(repaired.matrix, held, floor).0 == repaired
   repaired.matrix
-}
-
-fn expect_true_report(report: Report, before: Rows, after: Rows) {
-  expect report.distance.is_near(checks.distance(before, after), 1e-12 * report.distance)
-  expect report.smallest_eigenvalue_before.is_near(plain_eigenvalues(before)[0], 1e-11)
-  expect (report.largest_move is none) == (before == after)
-  move = report.largest_move else return
-  expect move.column < move.row
-  expect move.old_value == before[move.row][move.column]
-  expect move.new_value == after[move.row][move.column]
-  for i, row in after {
-    for j, entry in row {
-      expect (entry - before[i][j]).abs() <= (move.new_value - move.old_value).abs()
-    }
-  }
 }
 
 fn expect_near(found: Rows, expected: Rows) {

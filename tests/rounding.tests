@@ -1,6 +1,6 @@
 import corrgen { Correlation, Move, Report }
-import random
-import ./checks { equicorrelated, expect_valid, three }
+import random { Rng }
+import ./checks { SmallSize, equicorrelated, expect_valid, plain_eigenvalues, three }
 
 fn round_three(entries: [F64], decimals: Int) -> (Correlation, Report) {
   corrgen.round(Correlation.of(three(entries)), decimals)
@@ -108,4 +108,53 @@ test "the rounded entries may have an eigenvalue down to -1e-10, as a reference 
   given = Correlation.of(equicorrelated(7, -1.0 / 6.0))
   expect_valid(corrgen.round(given, 11).0, 1e-10)
   expect corrgen.round(given, 10) fails :cannot_round(smallest) and smallest.is_near(-2e-10, 1e-14)
+}
+
+// Prints each entry and reads it back, as a spreadsheet would. Adding 0 takes the sign off a zero.
+fn as_printed(rows: [List<F64>], decimals: Int) -> List<List<F64>> {
+  rows.map(row => row.map(x => (x.to_fixed(decimals).to_float() else panic("not a number")) + 0.0))
+}
+
+// Draws from each kind of matrix, including ones that are singular or close to it.
+fn any_matrix(edit rng: Rng, size: SmallSize) -> Correlation {
+  even = corrgen.draw_even(edit rng, size)
+  match rng.below(5) {
+    0 => even
+    1 => corrgen.draw_lkj(edit rng, size, 0.05)
+    2 => corrgen.draw_near(edit rng, even, rng.between(1, size))
+    3 => corrgen.block_diagonal([even, corrgen.block_pattern([3], [[1.0 - rng.float().powi(8)]])])
+    else => corrgen.repair(checks.random_request(edit rng, size, 0.0, 0.0).0).0
+  }
+}
+
+test "any matrix is rounded as it prints, or else that's invalid" (size: SmallSize, seed: u32) {
+  var rng = random.new(seed)
+  given = any_matrix(edit rng, size)
+  decimals = rng.between(1, 15)
+  printed = as_printed(given.matrix, decimals)
+  smallest = plain_eigenvalues(printed)[0]
+  (rounded, report) = corrgen.round(given, decimals) catch :cannot_round(found) {
+    expect found < -1e-10 and found.is_near(smallest, 1e-13)
+    return
+  }
+
+  expect smallest >= -1e-10 - 1e-13
+  expect_valid(rounded, 1e-9)
+  expect rounded.matrix.join([]).map(x => x.bits()) == printed.join([]).map(x => x.bits())
+  checks.expect_true_report(report, given.matrix, rounded.matrix)
+  expect_valid(corrgen.draw_near(edit rng, rounded, 60))
+
+  // Printing it loses nothing, and rounding it again moves nothing.
+  expect Correlation.of(as_printed(rounded.matrix, decimals)) == rounded
+  (again, second_report) = corrgen.round(rounded, decimals)
+  expect again == rounded and second_report.distance == 0.0 and second_report.largest_move is none
+}
+
+// No entry moves by over half a unit of the last decimal, so no eigenvalue moves by this floor.
+test "a floor of half a unit for each variable always leaves room" (size: SmallSize, seed: u32) {
+  var rng = random.new(seed)
+  given = any_matrix(edit rng, size)
+  decimals = rng.between(1, 15)
+  floor = F64(given.size()) * 0.5 / 10.0.powi(decimals)
+  expect_valid(corrgen.round(corrgen.repair(given.matrix, floor: floor).0, decimals).0, 1e-9)
 }
