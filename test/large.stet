@@ -1,5 +1,5 @@
-// Draws each kind of matrix at a realistic size, checks it, and prints how long it took. The size
-// is 500, or the first argument.
+// Draws each kind of matrix at a realistic size, rounds some, checks each, and prints how long it
+// took. The size is 500, or the first argument.
 
 import corrgen { Correlation }
 import math
@@ -29,6 +29,16 @@ fn worst_error(drawn: Correlation) -> F64 {
   worst
 }
 
+fn can_round(given: Correlation, decimals: Int) -> Bool {
+  start = Clock.monotonic()
+  _ = corrgen.round(given, decimals) catch :cannot_round(_) {
+    Console.print("rounding refused: {(Clock.monotonic() - start).ms()} ms")
+    return false
+  }
+
+  true
+}
+
 fn main() {
   size = (Env.args().first()?.to_int()) else 500
   half = size / 2
@@ -43,7 +53,16 @@ fn main() {
 
   levels: List<List<F64>> = [[0.7, 0.2], [0.2, 0.5]]
   sizes = [half, size - half]
-  _ = timed("blocks", () => corrgen.draw_in_blocks(edit rng, sizes, levels, 4 * size), size)
+  blocks = timed("blocks", () => corrgen.draw_in_blocks(edit rng, sizes, levels, 4 * size), size)
+
+  rounded = timed("rounded", () => corrgen.round(blocks, 4).0, size)
+  for i, row in rounded.matrix {
+    for j, entry in row {
+      if blocks.matrix[i][j].to_fixed(4).to_float() != entry { panic("an entry is misrounded") }
+    }
+  }
+
+  if can_round(short, 4) { panic("an invalid rounding was accepted") }
 
   // These fall evenly over ten orders of magnitude.
   weights = List.filled_by(size, k => (1e-10).pow(F64(k) / F64(size - 1)))
