@@ -11,6 +11,7 @@ pub const factor_tolerance = 1e-9
 
 // A correlation matrix and its lower triangular factor, each as a list of rows.
 pub type Correlation { pub readonly matrix: Rows, pub readonly factor: Rows }
+  claim @matrix.size > 0
   claim is_symmetric(@matrix)
   claim every i in 0..@matrix.size { @matrix[i][i] == 1.0 }
   claim every row in @matrix {
@@ -65,6 +66,7 @@ pub fn Correlation.of(rows: [List<F64>]) -> Correlation fails Problem {
 
 // Pairs a matrix with the lower triangular factor that was found for it.
 internal fn from_entries_and_factor(rows: [List<F64>], lower: [List<F64>]) -> Correlation {
+  proved require rows.size > 0
   claim result.matrix.size == rows.size
   claim if is_exact_up_to(rows, rows.size) {
     every i in 0..rows.size {
@@ -80,6 +82,7 @@ internal fn from_entries_and_factor(rows: [List<F64>], lower: [List<F64>]) -> Co
 
 // Makes the correlations of lower × lowerᵀ, for a lower triangular matrix.
 internal fn from_factor(lower: [List<F64>]) -> Correlation {
+  proved require lower.size > 0
   claim result.size() == lower.size
 
   factor = lower_triangle(List.filled_by(lower.size, i => unit_row(lower[i], i)), lower.size)

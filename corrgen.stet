@@ -211,12 +211,23 @@ pub fn repair_covariance(
 // moved. It fails with `cannot_round` if those entries aren't a valid matrix, as is common for one
 // that's singular or nearly so. Repairing it with a floor first makes room for the rounding.
 pub fn round(given: Correlation, decimals: Int) -> (Correlation, Report) fails Problem {
+  claim (fails :bad_decimals(_)) == not (1 <= decimals <= 15)
+  claim if fails :bad_decimals(number) { number == decimals }
+  claim if 1 <= decimals <= 15 {
+    succeeds or (fails :cannot_round(smallest) and smallest < -1e-10)
+  }
+
+  claim if succeeds { rounding.is_rounded(result.0.matrix, given.matrix, decimals) }
+  claim if succeeds {
+    report.is_largest_move(result.1.largest_move, given.matrix, result.0.matrix)
+  }
+
   rounding.to_decimals(given, decimals)
 }
 
 // Makes the covariance matrix whose factor is `lower`, with each row multiplied by its scale.
 fn scale_up(lower: [List<F64>], scales: [F64]) -> Covariance {
-  proved require scales.size == lower.size, every scale in scales { scale >= 0.0 }
+  proved require scales.size == lower.size > 0, every scale in scales { scale >= 0.0 }
   claim if succeeds { result.matrix.size == lower.size } else { fails Problem.bad_variance(_) }
 
   deviations = List.filled_by(lower.size, i => scales[i] * matrix.length(lower[i]))
