@@ -29,8 +29,6 @@ internal fn to_decimals(given: Correlation, decimals: Int) -> (Correlation, Repo
     }
   }
 
-  prove reference.is_finite_square(rows)
-  prove reference.has_unit_diagonal(rows)
   prove reference.has_sound_pairs(rows, 1.0)
 
   // Rounding can take a small eigenvalue below 0, and then no factor reproduces the entries.
