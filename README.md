@@ -1,5 +1,5 @@
 # corrgen
-A Stet package that draws valid correlation and covariance matrices, for stress-testing a risk model or an estimator. A table filled with random correlations is almost never one that real data could have. These always are, and you choose their kind. It can also repair an invalid table of your own.
+A Stet package that draws valid correlation and covariance matrices, for stress-testing a risk model or an estimator. A table filled with random correlations is almost never one that real data could have. These always are, and you choose their kind. It can also repair an invalid table of your own, and round a matrix for a spreadsheet.
 
 Add it with `stet add PATH/TO/THIS/FOLDER stats/corrgen`, and then:
 
@@ -46,6 +46,7 @@ Each draw takes a `random.Rng` first, as `edit rng`, so a seed repeats its matri
 | `Covariance.from_deviations(correlations, deviations)` | Any correlation matrix, scaled by standard deviations. |
 | `Correlation.of(rows)`, `Covariance.of(rows)` | Your own matrix, once it's checked. It may be singular. Rounding errors of up to 1e-10 are allowed, unless together they take an eigenvalue below -1e-10, so give a singular matrix with all its digits, or repair it. |
 | `repair(rows, held, floor)`, `repair_covariance(rows, held, floor)` | The valid matrix that's nearest to your table, and a report. See [Repairs](#repairs). |
+| `round(given, decimals)` | A correlation matrix with each entry rounded to that many decimals, and a report. See [Rounding](#rounding). |
 
 A `Correlation` or a `Covariance` has:
 - `matrix`, and a lower triangular `factor` for which factor × factorᵀ is the matrix. Both are lists of rows.
@@ -110,6 +111,45 @@ These times were measured on one core, by test/repairs.stet:
 
 It's far slower to hold thousands of pairs that leave little room, while the rest of the table is far from fitting them. With 300 variables, the ones that were tried took from 15 s to 8 minutes, and others may take longer. The search may then need 4 bytes times the square of the number of held pairs, which is 0.4 GB for 10,000.
 
+## Rounding
+If you round a matrix by hand, its factor and summary belong to a slightly different one. Ask for the rounded matrix instead:
+
+```stet
+import random
+import stats/corrgen
+
+fn main() {
+  var rng = random.new(42)
+  drawn = corrgen.draw_in_blocks(edit rng, [2, 2], [[0.7, 0.2], [0.2, 0.5]], 60)
+
+  // This fails if the rounded entries wouldn't be a valid matrix.
+  (rounded, report) = corrgen.round(drawn, 2)
+
+  // These lines are for the spreadsheet, and lose nothing.
+  for row in rounded.matrix { Console.print(row.map(entry => entry.to_fixed(2)).join(",")) }
+  Console.print("{rounded.conditioning()}")
+  Console.print("{report}")
+}
+```
+
+The answer is an ordinary `Correlation`, and the `Report` is like a repair's. Each entry goes to the nearest number with that many decimals, and is exactly what you'd get by typing those digits. Nearness is judged by the stored value, so 0.285, which is stored just below the tie, goes to 0.28. An exact tie such as 0.125 goes away from zero, and no entry is a negative zero. Entries that a repair held are rounded too, and its floor isn't kept. Covariances aren't rounded.
+
+Rounding is refused for the first of these that applies:
+1. `bad_decimals`: the number isn't from 1 to 15.
+2. `cannot_round`: the rounded entries have an eigenvalue below -1e-10, which it gives. No data could have them, and they have no factor.
+
+**`cannot_round` is common for a matrix that's singular or nearly so.** That includes a repair with no floor, a draw with fewer degrees than variables, and at 2 decimals, most even draws of 50 variables. Don't draw again until one passes, since that would leave the hardest matrices out of your stress test. Keep more decimals, or make room by repairing with a floor first:
+
+```stet
+floor = F64(drawn.size()).sqrt() * 0.01
+(roomy, repair_report) = corrgen.repair(drawn.matrix, floor: floor)
+(rounded, report) = corrgen.round(roomy, 2)
+```
+
+With a unit of 0.01 for 2 decimals, a floor of √size units is usually enough, and one of size / 2 units always is. A block pattern can need the larger, since its entries round together. Each report covers only its own step.
+
+Rounding takes about 0.2 s for 1,000 variables, and 15 s for 4,000. A refusal takes about twice as long.
+
 ## What's proved
 These hold for every call that returns. It isn't proved that a call never panics, or, except for a repair, that it ends.
 
@@ -140,6 +180,12 @@ These hold for every call that returns. It isn't proved that a call never panics
 - `repair_covariance` keeps every bit of the variances, and of each held covariance from below the diagonal.
 - The report of `repair` names the entry below the diagonal that changed most, with its old and new values, and the first of any that tie. It names none only if none changed. This compares the answer with the table once its rounding is removed.
 
+**Rounding**
+- It's refused as `bad_decimals`, with the number, exactly when that isn't from 1 to 15. Any other request succeeds or is refused as `cannot_round`, with a number below -1e-10. Which of the two is only tested.
+- Each entry is the stored form of a number with that many decimals, and has moved by at most half a unit of the last decimal, plus 1e-15. That it's exactly the nearest is only tested.
+- An entry that has no more decimals stays as it is. So if a rounded matrix is rounded again to the same decimals, no entry moves and none is named. That this second call isn't refused is only tested.
+- The report names the entry below the diagonal that changed most, with its old and new values, and the first of any that tie. It names none only if none changed.
+
 **The summary**
 - The step that clears noise from a list of eigenvalues turns those of at most 8 √size × 2^-52 times the first into 0, and keeps the others. Finding and sorting them is only tested.
 
@@ -156,5 +202,7 @@ If one of these checks failed, the call would panic. It's proved that no matrix 
 - That a repair succeeds whenever it must, leaves a valid table unchanged, and is accepted when it's given back.
 - That a repair meets its floor. An answer is returned only once the package's own eigenvalues say so, and the tests check it by Jacobi's method.
 - A report's distance and smallest eigenvalue, all of a covariance repair's report, and that a variable with a variance of 0 keeps its zeros.
+- That a rounded entry is exactly the nearest, with ties away from zero and no negative zero. It's compared with the printed digits, at and beside ties, for each number of decimals.
+- That rounding is refused just when the rounded entries have an eigenvalue below -1e-10, that the refusal gives it, and that a floor of size / 2 units prevents it.
 - That a factor has no negative entry on its diagonal.
 - That a refusal names the right place, and that `bad_variance` spares a draw whose variances are in range.
