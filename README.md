@@ -153,6 +153,8 @@ Rounding takes about 0.2 s for 1,000 variables, and 15 s for 4,000. A refusal ta
 ## What's proved
 These hold for every call that returns. It isn't proved that a call never panics, or, except for a repair, that it ends.
 
+Nor is it proved that a good request is always accepted. Some rules below allow a refusal as `not_positive_semidefinite`, `cannot_hold`, `cannot_round` or a draw's `bad_variance`. It's only tested that those come just when they should, and that an eigenvalue they give is the smallest.
+
 **Every matrix**
 - A correlation matrix is exactly symmetric, has exact ones on its diagonal, and has no entry outside -1 to 1. A covariance matrix is exactly symmetric. Each has a lower triangular factor of its own size.
 - A covariance matrix's factor is the factor of its `correlation`, with each row multiplied by its deviation. No deviation is negative.
@@ -160,7 +162,7 @@ These hold for every call that returns. It isn't proved that a call never panics
 **Your own matrices**
 - `Correlation.of` accepts only a table that's square, finite and not empty, and within 1e-10 of being symmetric, of having a unit diagonal and of being in range. Its entries below the diagonal are kept, once limited to -1 to 1.
 - `Covariance.of` accepts only a table that's square, finite and not empty, whose variances are 0 or between about 2.2e-308 and 1.8e308, and whose correlations are within 1e-10 of being symmetric and in range. Its entries on and below the diagonal are kept exactly. Its `deviations` are the roots of its variances, and its `correlation` has each entry divided by its two deviations, once limited to -1 to 1.
-- Either one refuses such a table only as `not_positive_semidefinite`, with a number below -1e-10. That this number is the smallest eigenvalue is only tested.
+- Either one refuses such a table only as `not_positive_semidefinite`, with a number below -1e-10.
 - `Covariance.from_deviations` succeeds exactly when there's a deviation for each variable, and each is 0, or positive with a square in the range above. It keeps the correlations and the deviations, and each entry is a correlation times its two deviations.
 
 **Blocks**
@@ -170,27 +172,27 @@ These hold for every call that returns. It isn't proved that a call never panics
 **Draws**
 - Each draw has the size that was asked for.
 - `draw_with_eigenvalues` refuses a list exactly when it's empty, has a value that's negative or isn't finite, or has a mean more than 1e-10 from 1. `draw_covariance_with_eigenvalues` refuses the same lists, except that any mean will do. The mean comes from `math.exact_sum`, which is taken on trust.
-- `draw_even`, `draw_lkj` and `draw_near` refuse exactly a size outside 1 to 2^24, a concentration that isn't positive and finite, or degrees below 1. `draw_covariance_near` and `draw_in_blocks` refuse such degrees too, and `draw_in_blocks` has the rules of `block_pattern` for its sizes and levels.
+- `draw_even`, `draw_lkj` and `draw_near` refuse exactly a size outside 1 to 2^24, a concentration that isn't positive and finite, or degrees below 1. `draw_covariance_near` and `draw_in_blocks` refuse such degrees too, and `draw_in_blocks` refuses sizes and levels by the rules of `block_pattern`.
 - A covariance draw can fail in only one other way, which is `bad_variance`. Apart from that, a draw that fails has used no random numbers.
 
 **Repairs**
 - A repair always ends, though the proof sets no useful limit on its time.
-- It's refused for its table's form, then its floor, then its pairs, exactly when those are wrong. Any other request succeeds or is refused as `cannot_hold`. Which of the two is only tested.
+- It's refused for its table's form, then its floor, then its pairs, exactly when those are wrong. Any other request succeeds or is refused as `cannot_hold`.
 - `repair` keeps each held entry, from below the diagonal. Only one that was beyond -1 or 1 by at most 1e-10 is changed, to -1 or 1.
 - `repair_covariance` keeps every bit of the variances, and of each held covariance from below the diagonal.
-- The report of `repair` names the entry below the diagonal that changed most, with its old and new values, and the first of any that tie. It names none only if none changed. This compares the answer with the table once its rounding is removed.
+- The report of `repair` names the entry below the diagonal that changed most, with its old and new values, and the first of any that tie. It names none only if none changed. Removing the table's rounding errors doesn't count as a change.
 
 **Rounding**
-- It's refused as `bad_decimals`, with the number, exactly when that isn't from 1 to 15. Any other request succeeds or is refused as `cannot_round`, with a number below -1e-10. Which of the two is only tested.
-- Each entry is the stored form of a number with that many decimals, and has moved by at most half a unit of the last decimal, plus 1e-15. That it's exactly the nearest is only tested.
+- It's refused as `bad_decimals`, with the number, exactly when that isn't from 1 to 15. Any other request succeeds or is refused as `cannot_round`, with a number below -1e-10.
+- Each entry equals what you'd get by typing some number with that many decimals, and has moved by at most half a unit of the last decimal, plus 1e-15. That it's exactly the nearest is only tested.
 - An entry that has no more decimals stays as it is. So if a rounded matrix is rounded again to the same decimals, no entry moves and none is named. That this second call isn't refused is only tested.
-- The report names the entry below the diagonal that changed most, with its old and new values, and the first of any that tie. It names none only if none changed.
+- The report names the entry that changed most, by the same rule as for `repair`.
 
 **The summary**
-- The step that clears noise from a list of eigenvalues turns those of at most 8 √size × 2^-52 times the first into 0, and keeps the others. Finding and sorting them is only tested.
+- Only one step is proved. Once the eigenvalues are listed largest first, it turns those of at most 8 √size × 2^-52 times the largest into 0, and keeps the others. The eigenvalues themselves, the rank, the condition number and the log determinant are only tested.
 
 ## What's checked on every call
-If one of these checks failed, the call would panic. It's proved that no matrix gets past them, and with these tolerances.
+If one of these checks failed, the call would panic. It's proved that every matrix that you get has passed them, with these tolerances.
 - The factor of a correlation matrix is multiplied out, and must reproduce each entry within 1e-9. The products come from `math.dot`, which is only tested. A drawn matrix's error is usually below 1e-15.
 - Each entry of a covariance matrix must be its correlation times its two deviations, within 2e-10 of the product of those deviations. Since its factor is that correlation's checked factor, scaled, it reproduces the entry within about 1.2e-9 of that product. That last step is ordinary algebra and is tested, but isn't proved: the scaled factor isn't multiplied out again.
 
