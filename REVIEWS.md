@@ -49,3 +49,45 @@ Two repairs that succeed are also slower than README.md suggests. Each holds the
 - **Chosen eigenvalues that are far apart are lost.** `draw_covariance_with_eigenvalues` with `[1e12, 1e-4]` succeeds with a matrix of rank 1, and only its summary says so.
 
 Holding a correlation of exactly 1 is refused although an answer exists, but the owner has accepted that limit.
+
+## 2027-01-09, at 10de27e
+This second review looked where the first didn't. It found one bug, a wrong refusal of large repairs. No wrong matrix or panic was found.
+
+### What was tried
+All of it went through callers outside the project.
+- **Large repairs,** of 1,100 to 2,000 variables with nothing held, and floors from 0 to 0.01. The bug is here.
+- **Repairs with many ties.** About 50,000 requests of up to 45 variables held stars, bands, cycles, trees, grids or blocks, with room of 0.000012 to 0.001. All succeeded, and agreed within 1e-9 when their variables were shuffled. With a floor of 0, every one that moved was singular. With nothing held, eight kinds of table of up to 200 variables succeeded with floors of up to 1 - 1.1e-9.
+- **What an analyst would hold.** 15 requests of 300 variables, such as old assets beside new ones, zeros between sectors and one variable's whole row, each took at most 12 s.
+- **Nearly singular references.** About 32,000 correlation and covariance tables of up to 12 variables were compared with 120-digit arithmetic, for acceptance, rank, smallest eigenvalue, condition number, log determinant and factor.
+- **One call's answer as the next one's input.** 600 chains of up to 300 draws, repairs, roundings and changes of units had no wrong refusal, and every factor held. Degenerate draws of 1,000 variables had the right rank, in the usual time.
+
+### Bug: a large repair with nothing held is refused as `cannot_hold` if its floor is 1e-10
+The input is an estimate of 2,000 closely correlated variables, saved with 4 decimals. The floor is one that a user might pick to ask for "just positive definite":
+
+```stet
+var rng = random.new(1)
+levels: List<List<F64>> = [[0.9]]
+estimate = corrgen.draw_in_blocks(edit rng, [2000], levels, 250).matrix
+rows = estimate.map(row => row.map(entry => entry.round_to(4)))
+_ = corrgen.repair(rows, floor: 1e-10)
+```
+
+**The right answer** is a repair, at a distance of about 0.04583. The repair ticket, README.md and NOTES.md all say that a repair succeeds if nothing is held, and none limits the size. The same table is repaired with the stricter floor of 1e-9.
+
+**What it did** was fail after 267 s with "the held entries leave no room for a valid matrix with this floor", though nothing is held.
+
+A quicker input is a table with 1.01 everywhere off its diagonal, whose right answer has 1 - floor there:
+
+| Variables | Floor | Result | Time |
+|-|-|-|-|
+| 1,100 | 6e-11 | `cannot_hold` | 19 s |
+| 1,400 | 1e-10 | repaired | 22 s |
+| 1,500 | 1e-10 | `cannot_hold` | 45 s |
+| 1,500 | 0 or 1e-9 | repaired | 31 s |
+| 2,000 | 1e-10 | `cannot_hold` | 187 s |
+| 2,000 | 0 or 0.01 | repaired | 96 s |
+
+So it was seen only with over 1,000 strongly correlated variables and a floor near 1e-10. The estimate above is repaired if its level is 0.7.
+
+### Gaps for the owner to decide
+- **A block of an estimate from short data can't be held.** Take an estimate of 300 variables with 59 degrees, hold all the pairs among its first 100, and round the rest to 2 decimals. That's refused as `cannot_hold`, although the estimate itself keeps those entries and is valid. It's within the accepted limit, since any held block with more variables than degrees is singular. But README.md illustrates that limit only with single entries such as 1, so an analyst who keeps an existing book and adds to it wouldn't expect this.
