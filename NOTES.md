@@ -1,7 +1,7 @@
 # Notes
 
 ## Open questions about the spec
-- **What should rounding do when the nearest entries don't make a valid matrix?** The ticket asks for the nearest entries from any matrix, but then no factor may exist, and rule 2 outranks it. So that request is refused as `cannot_round`. It's common: at 2 decimals it happens to the repair of 0.9, 0.7 and -0.4, to over half of singular draws, and to most even draws of 50 variables. The other choice is to move some entries past their nearest number. That isn't done, since a matrix is repaired only when that's asked for. A caller can repair with a floor, and then round.
+None.
 
 ## Rules that must always hold
 1. Every correlation matrix is exactly symmetric, has exact ones on its diagonal, and has no entry outside -1 to 1.
@@ -16,6 +16,8 @@
 10. No entry of a rounded matrix has more decimals than I asked for, so printing it with that many loses nothing.
 11. Rounding a matrix again to the same decimals moves nothing.
 12. A rounding's report truly says what moved.
+13. A repair succeeds if I hold nothing, or if it would also be possible with a floor 0.001 higher.
+14. A refusal never tells me something false about my request.
 
 ## Other rules
 - A block structure is groups of variables, with a chosen level of correlation inside each group and between each pair of groups, and sampling noise around those levels.
@@ -44,11 +46,11 @@
 - The report describes the table once its rounding is removed, so that removal isn't a move. Of entries whose moves are exactly equal, it names the one in the lowest row, and then column.
 - A covariance table's correlations are repaired, and the floor and the report speak of those. A variable whose variance is 0 counts as uncorrelated with the rest, and keeps its covariances of 0.
 - A repair is refused for the first of these: the table's form, as for a reference but with correlations from -2 to 2; the floor; the first pair that's outside the table or on its diagonal; and held entries that can't be kept.
-- A repair must succeed if nothing is held, or if it would also be possible with a floor 0.001 higher. Closer to the limit than that, it may be refused as if the held entries couldn't be kept.
+- Rule 13 holds at every size and floor, and for covariances too. With less room than it asks, a repair may be refused for its held entries though an answer exists.
 
 ### Rounding to decimals
 - Any correlation matrix can be asked for with 1 to 15 decimals. Any other number is refused first, and the problem gives it. No random numbers are used, and covariances aren't rounded.
 - Each entry goes to the nearest number with that many decimals, and is exactly what typing those digits gives. Nearness is judged by the exact stored value, and an exact tie goes away from zero. No entry is a negative zero.
-- The rounded entries are accepted just when they would be as a reference, so they may be singular. Otherwise the refusal gives their smallest eigenvalue, which is below -1e-10.
+- The rounded entries are accepted just when they would be as a reference, so they may be singular. Otherwise the refusal gives their smallest eigenvalue, which is below -1e-10. Rounding never repairs by itself, so no entry goes past its nearest number.
 - The report is a repair's, and breaks ties in the same way. A negative zero that becomes 0 hasn't moved.
 - Rounding knows nothing of an earlier repair or draw. It rounds held entries like any others, and may move an eigenvalue below the floor or off a chosen value.
