@@ -1,6 +1,7 @@
 // Rule 14 of NOTES.md: a refusal never says something false about the request.
 
-import corrgen { Correlation }
+import corrgen { Correlation, Covariance, Problem }
+import random
 import ./checks { equicorrelated }
 
 test "an entry that's out of range is told the range of its own call" {
@@ -15,4 +16,37 @@ test "an entry that's out of range is told the range of its own call" {
 
   (repaired, report) = corrgen.repair(equicorrelated(2, 2.0))
   expect repaired.matrix[1][0].is_near(1.0, 1e-6) and report.distance.is_near(1.4142136, 1e-6)
+}
+
+type Call = reference | covariance | pattern | block_draw | repair | covariance_repair
+
+// What a call says of two variables that have this correlation, if it refuses them.
+fn refusal(call: Call, entry: F64) -> Problem? {
+  rows = equicorrelated(2, entry)
+  var rng = random.new(1)
+  {
+    match call {
+      :reference => _ = Correlation.of(rows)
+      :covariance => _ = Covariance.of(rows)
+      :pattern => _ = corrgen.block_pattern([1, 1], rows)
+      :block_draw => _ = corrgen.draw_in_blocks(edit rng, [1, 1], rows, 5)
+      :repair => _ = corrgen.repair(rows)
+      :covariance_repair => _ = corrgen.repair_covariance(rows)
+    }
+  } catch problem {
+    return problem
+  }
+
+  none
+}
+
+// The range is found by trying the call, so the message has to follow any change to it.
+test "every call's message gives the range that it really accepts" {
+  call = each(Call.all)
+  entries = List.filled_by(25, k => F64(k - 12) / 4.0)
+  accepted = entries.filter(entry => refusal(call, entry) is none)
+  range = "{accepted[0]} to {accepted[accepted.size - 1]}"
+  for entry in entries {
+    if refusal(call, entry) is some(problem) { expect "{problem}".contains(range) }
+  }
 }
