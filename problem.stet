@@ -44,7 +44,8 @@ pub Problem is Shown {
       :not_finite(i, j) => "entry [{i}][{j}] isn't a finite number"
       :not_symmetric(i, j) => "entry [{i}][{j}] differs from entry [{j}][{i}]"
       :diagonal_not_one(i) => "entry [{i}][{i}] is on the diagonal, but isn't 1"
-      :correlation_out_of_range(i, j) => "entry [{i}][{j}] gives a correlation outside -1 to 1"
+      :correlation_out_of_range(i, j) =>
+        "entry [{i}][{j}] gives a correlation outside -1 to 1, or for a repair, outside -2 to 2"
       :not_positive_semidefinite(smallest) =>
         "no data could have these correlations: they have an eigenvalue of {smallest}"
       :negative_eigenvalue(i) => "eigenvalue [{i}] is negative"

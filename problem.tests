@@ -8,7 +8,7 @@ test message {
   :not_square(2)                   => "the matrix isn't square: row 2 has the wrong length"
   :not_finite(0, 3)                => "entry [0][3] isn't a finite number"
   :diagonal_not_one(2)             => "entry [2][2] is on the diagonal, but isn't 1"
-  :correlation_out_of_range(3, 1)  => "entry [3][1] gives a correlation outside -1 to 1"
+  :correlation_out_of_range(3, 1)  => "entry [3][1] gives a correlation outside -1 to 1, or for a repair, outside -2 to 2"
   :negative_eigenvalue(2)          => "eigenvalue [2] is negative"
   :eigenvalue_not_finite(2)        => "eigenvalue [2] isn't a finite number"
   :negative_deviation(2)           => "standard deviation [2] is negative"
