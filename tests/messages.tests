@@ -2,7 +2,7 @@
 
 import corrgen { Correlation, Covariance, Problem }
 import random
-import ./checks { equicorrelated }
+import ./checks { equicorrelated, three }
 
 test "an entry that's out of range is told the range of its own call" {
   expect corrgen.repair(equicorrelated(2, each(85.0, 2.5, -2.5))) fails problem
@@ -49,4 +49,17 @@ test "every call's message gives the range that it really accepts" {
   for entry in entries {
     if refusal(call, entry) is some(problem) { expect "{problem}".contains(range) }
   }
+}
+
+fn allows_for_an_answer(problem: Problem) -> Bool {
+  problem is :cannot_hold and "{problem}".contains("or too little to find an answer")
+}
+
+test "a held correlation of 1 is repaired, or its refusal allows that there's an answer" {
+  (repaired, _) = corrgen.repair(three([1.0, 0.5, 0.3]), [(1, 0)]) catch problem {
+    expect allows_for_an_answer(problem)
+    return
+  }
+
+  expect checks.distance(repaired.matrix, three([1.0, 0.4, 0.4])) < 1e-6
 }

@@ -43,6 +43,17 @@ test "a held entry is kept exactly, and the others make room" {
   expect_move(report, 2, 0, 0.7, 0.2924972)
 }
 
+test "a held entry that's just short of 1 leaves room enough" {
+  (held, expected, distance) = each(
+    (0.999, [0.999, 0.4197260, 0.3787250], 0.1590066),
+    (0.9999, [0.9999, 0.4061932, 0.3932300], 0.1870377),
+  )
+
+  (repaired, report) = corrgen.repair(three([held, 0.5, 0.3]), [(1, 0)])
+  expect_entries(repaired, expected)
+  expect repaired.matrix[1][0] == held and report.distance.is_near(distance, 1e-6)
+}
+
 test "pairs may come in either order, or repeat" {
   repaired = corrgen.repair(table_a(), [(1, 0), (0, 2), (0, 1)]).0
   expect_entries(repaired, [0.9, 0.7, 0.3187124])
