@@ -2,7 +2,7 @@
 
 import corrgen { Correlation, Covariance, Problem }
 import random
-import ./checks { equicorrelated, three }
+import ./checks { SmallSize, equicorrelated, three }
 
 test "an entry that's out of range is told the range of its own call" {
   expect corrgen.repair(equicorrelated(2, each(85.0, 2.5, -2.5))) fails problem
@@ -62,4 +62,15 @@ test "a held correlation of 1 is repaired, or its refusal allows that there's an
   }
 
   expect checks.distance(repaired.matrix, three([1.0, 0.4, 0.4])) < 1e-6
+}
+
+// The held entries come from a valid matrix that meets the floor, so there's always an answer.
+test "a request that has an answer is never told that it has none" (seed: Int, size: SmallSize) {
+  var rng = random.new(seed)
+  floor = [0.0, 0.1, 0.9][rng.below(3)]
+  (rows, held) = checks.random_request(edit rng, size, floor, [0.0, 1e-9, 1e-5][rng.below(3)])
+  _ = corrgen.repair(rows, held, floor) catch problem { expect allows_for_an_answer(problem) }
+  _ = corrgen.repair_covariance(rows, held, floor) catch problem {
+    expect allows_for_an_answer(problem)
+  }
 }
