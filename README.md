@@ -96,9 +96,28 @@ A repair is refused for the first of these that applies:
 1. The table has the wrong form for a reference, except that its correlations may be from -2 to 2. Rounding errors are removed as from a reference, before anything is held.
 2. `bad_floor`: the floor isn't a number from 0 to 1.
 3. `bad_pair`: a pair is outside the table or on its diagonal.
-4. `cannot_hold`: no valid matrix has both the held entries and the floor.
+4. `cannot_hold`: the held entries leave no room for a valid matrix with this floor, or too little to find an answer.
 
 **The limit.** A repair succeeds if nothing is held, or if it would also be possible with a floor 0.001 higher. With less room than that, it may be refused as `cannot_hold` even though an answer exists. Expect that below about 0.00001, and sooner in a large table. So hold 0.999 and not 1, or 0.9 with a floor of 0.09 and not 0.1.
+
+The limit covers any held block that's singular, since that leaves no room at all. An estimate's block is singular if it has more variables than the estimate has degrees, as with 100 assets from 60 observations. To keep such a book, repair it alone with a small floor, and hold the result:
+
+```stet
+// The book is the first 100 variables of `rows`.
+book = corrgen.repair(List.filled_by(100, i => copy rows[i][..100]), floor: 0.002).0
+var held = List<(Int, Int)>()
+for i in 0..100 {
+  for j in 0..i {
+    rows[i][j] = book.matrix[i][j]
+    rows[j][i] = book.matrix[i][j]
+    held.push((i, j))
+  }
+}
+
+(repaired, report) = corrgen.repair(rows, held)
+```
+
+In test/book.stet, that floor moves no entry of the book by more than 0.001.
 
 These times were measured on one core, by test/repairs.stet:
 

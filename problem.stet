@@ -55,7 +55,8 @@ pub Problem is Shown {
       :bad_variance(i) => "variance [{i}] must be 0, or between about 2.2e-308 and 1.8e308"
       :bad_floor(floor) => "the floor is {floor}, but must be from 0 to 1"
       :bad_pair(i, j) => "can't hold entry [{i}][{j}]: it's outside the table or on its diagonal"
-      :cannot_hold => "the held entries leave no room for a valid matrix with this floor"
+      :cannot_hold => "the held entries leave no room for a valid matrix with this floor, "
+        + "or too little to find an answer"
       :bad_decimals(decimals) => "can't round to {decimals} decimals: it must be from 1 to 15"
       :cannot_round(smallest) =>
         "rounding would leave an eigenvalue of {smallest}: repair the matrix with a floor first"

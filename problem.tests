@@ -18,7 +18,7 @@ test message {
   :not_positive_semidefinite(-0.5) => "no data could have these correlations: they have an eigenvalue of -0.5"
   :bad_floor(1.5)                  => "the floor is 1.5, but must be from 0 to 1"
   :bad_pair(0, 3)                  => "can't hold entry [0][3]: it's outside the table or on its diagonal"
-  :cannot_hold                     => "the held entries leave no room for a valid matrix with this floor"
+  :cannot_hold                     => "the held entries leave no room for a valid matrix with this floor, or too little to find an answer"
   :bad_decimals(16)                => "can't round to 16 decimals: it must be from 1 to 15"
   :cannot_round(-0.5)              => "rounding would leave an eigenvalue of -0.5: repair the matrix with a floor first"
 }

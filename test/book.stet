@@ -1,0 +1,30 @@
+// Keeps a singular block of an estimate from short data, in the way that README.md gives.
+
+import corrgen
+import random
+
+const book_size = 100
+
+fn main() {
+  var rng = random.new(1)
+  levels: List<List<F64>> = [[0.5, 0.3, 0.2], [0.3, 0.5, 0.1], [0.2, 0.1, 0.5]]
+  estimate = corrgen.draw_in_blocks(edit rng, [100, 100, 100], levels, 59).matrix
+  var rows = estimate.map(row => row.map(entry => entry.round_to(2)))
+  held = List.filled_by(book_size, i => List.filled_by(i, j => (i, j))).join([])
+  for (i, j) in held { (rows[i][j], rows[j][i]) = (estimate[i][j], estimate[i][j]) }
+
+  // The estimate itself keeps these entries, so a refusal mustn't deny that there's an answer.
+  _ = corrgen.repair(rows, held) catch problem {
+    if not "{problem}".contains("or too little to find an answer") { panic("a refusal is false") }
+  }
+
+  book = corrgen.repair(List.filled_by(book_size, i => copy rows[i][..book_size]), floor: 0.002).0
+  for (i, j) in held {
+    if not book.matrix[i][j].is_near(rows[i][j], 0.001) { panic("the book moved too far") }
+    (rows[i][j], rows[j][i]) = (book.matrix[i][j], book.matrix[i][j])
+  }
+
+  (repaired, report) = corrgen.repair(rows, held)
+  if not report.distance.is_near(0.6056, 0.001) { panic("the distance is wrong") }
+  if held.any(((i, j)) => repaired.matrix[i][j] != rows[i][j]) { panic("a held entry moved") }
+}
