@@ -165,7 +165,16 @@ floor = F64(drawn.size()).sqrt() * 0.01
 (rounded, report) = corrgen.round(roomy, 2)
 ```
 
-With a unit of 0.01 for 2 decimals, a floor of √size units is usually enough, and one of size / 2 units always is. A block pattern can need the larger, since its entries round together. Each report covers only its own step.
+Each report covers only its own step. A unit is 0.01 for 2 decimals. A floor of √size units is usually enough, and one of size / 2 units is sure to be. A block pattern can need the larger, since its entries round together. But a floor above 1 is refused as `bad_floor`, so each stops being usable at some size:
+
+| Decimals | √size units reaches 1 at | size / 2 units reaches 1 at |
+|-|-|-|
+| 1 | 100 variables | 20 variables |
+| 2 | 10,000 | 200 |
+| 3 | 1,000,000 | 2,000 |
+| 4 | 100,000,000 | 20,000 |
+
+**A high floor pulls your correlations toward 0,** well before those sizes. None can stay further than 1 - floor from 0, so a floor of 1 leaves only zeros. In a draw of 200 variables with 59 degrees and a mean correlation of 0.3, a floor of 0.14 moved no entry by more than 0.07. One of 0.5 took an entry from 0.64 to 0.40, and one of 0.9 took the mean to 0.1. So read the repair's report. **If the floor would be above 1, or moves more than you can accept, keep more decimals.** Each one makes the floor ten times smaller.
 
 Rounding takes about 0.2 s for 1,000 variables, and 15 s for 4,000. A refusal takes about twice as long.
 
@@ -224,6 +233,6 @@ If one of these checks failed, the call would panic. It's proved that every matr
 - That a repair meets its floor. An answer is returned only once the package's own eigenvalues say so, and the tests check it by Jacobi's method.
 - A report's distance and smallest eigenvalue, all of a covariance repair's report, and that a variable with a variance of 0 keeps its zeros.
 - That a rounded entry is exactly the nearest, with ties away from zero and no negative zero. It's compared with the printed digits, at and beside ties, for each number of decimals.
-- That rounding is refused just when the rounded entries have an eigenvalue below -1e-10, that the refusal gives it, and that a floor of size / 2 units prevents it.
+- That rounding is refused just when the rounded entries have an eigenvalue below -1e-10, that the refusal gives it, and that a floor of size / 2 units prevents it, where that's at most 1.
 - That a factor has no negative entry on its diagonal.
 - That a refusal names the right place, and that `bad_variance` spares a draw whose variances are in range.

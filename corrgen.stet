@@ -209,7 +209,8 @@ pub fn repair_covariance(
 
 // Rounds each entry to the nearest number with this many decimals, from 1 to 15, and reports what
 // moved. It fails with `cannot_round` if those entries aren't a valid matrix, as is common for one
-// that's singular or nearly so. Repairing it with a floor first makes room for the rounding.
+// that's singular or nearly so. Repairing it with a floor first makes room for the rounding, but a
+// high floor pulls correlations toward 0, so then keep more decimals.
 pub fn round(given: Correlation, decimals: Int) -> (Correlation, Report) fails Problem {
   claim (fails :bad_decimals(_)) == not (1 <= decimals <= 15)
   claim if fails :bad_decimals(number) { number == decimals }

@@ -158,3 +158,23 @@ test "a floor of half a unit for each variable always leaves room" (size: SmallS
   floor = F64(given.size()) * 0.5 / 10.0.powi(decimals)
   expect_valid(corrgen.round(corrgen.repair(given.matrix, floor: floor).0, decimals).0, 1e-9)
 }
+
+test "a large estimate is rounded after the usual floor, though the sure one is too high" {
+  set_time_limit(120s)
+  var rng = random.new(1)
+  drawn = corrgen.draw_in_blocks(edit rng, [300], [[0.3]], 59)
+  expect corrgen.round(drawn, 2) fails :cannot_round(smallest)
+    and smallest.is_near(-0.0901818, 1e-6)
+  expect corrgen.repair(drawn.matrix, floor: 1.5) fails :bad_floor(_)
+
+  roomy = corrgen.repair(drawn.matrix, floor: (300.0).sqrt() * 0.01).0
+  expect corrgen.round(roomy, 2).0.conditioning().rank == 300
+}
+
+test "a floor leaves no correlation further than 1 - floor from 0" (size: SmallSize, seed: u32) {
+  var rng = random.new(seed)
+  floor = F64(rng.between(0, 10)) / 10.0
+  for i, row in corrgen.repair(any_matrix(edit rng, size).matrix, floor: floor).0.matrix {
+    for entry in row[..i] { expect entry.abs() <= 1.0 - floor + 1e-10 }
+  }
+}
