@@ -1,0 +1,56 @@
+// Repairs large tables of closely correlated variables with nothing held, and with floors that are
+// smaller than the rounding of their largest eigenvalue. It takes minutes, so the gate doesn't run
+// it:
+//
+//     stet build slow/unheld.stet -o tmp/unheld && tmp/unheld
+
+import corrgen { Correlation }
+import random
+
+type Rows = List<List<F64>>
+
+fn uniform(size: Size, diagonal: F64, elsewhere: F64) -> Rows {
+  List.filled_by(size, i => List.filled_by(size, j => if i == j { diagonal } else { elsewhere }))
+}
+
+fn is_overshoot_repaired(size: Size, floor: F64, distance: F64) -> Bool {
+  (repaired, report) = corrgen.repair(uniform(size, 1.0, 1.01), floor: floor) catch _ {
+    return false
+  }
+
+  _ = Correlation.of(repaired.matrix) catch _ { return false }
+  repaired.matrix.all(row => row.all(entry => entry.is_near(1.0, 1e-6)))
+    and report.distance.is_near(distance, 0.002)
+    and report.smallest_eigenvalue_before.is_near(-0.01, 1e-6)
+}
+
+fn are_covariances_repaired() -> Bool {
+  (repaired, _) = corrgen.repair_covariance(uniform(1100, 4.0, 4.04), floor: 6e-11) catch _ {
+    return false
+  }
+
+  every i in 0..1100 { repaired.matrix[i][i] == 4.0 }
+}
+
+fn is_estimate_repaired() -> Bool {
+  var rng = random.new(1)
+  estimate = corrgen.draw_in_blocks(edit rng, [2000], [[0.9]], 250).matrix
+  rows = estimate.map(row => row.map(entry => entry.round_to(4)))
+  (_, report) = corrgen.repair(rows, floor: 1e-10) catch _ { return false }
+  report.distance.is_near(0.04583, 0.00001)
+}
+
+fn main() -> u8 {
+  checks = [
+    ("1,100 variables at 1.01 are repaired", is_overshoot_repaired(1100, 6e-11, 10.995)),
+    ("1,500 variables at 1.01 are repaired", is_overshoot_repaired(1500, 1e-10, 14.995)),
+    ("1,100 covariances are repaired", are_covariances_repaired()),
+    ("a rounded estimate of 2,000 variables is repaired", is_estimate_repaired()),
+  ]
+
+  for (name, has_passed) in checks {
+    Console.print("{if has_passed { "passed" } else { "FAILED" }}: {name}")
+  }
+
+  if checks.all(((_, has_passed)) => has_passed) { 0 } else { 1 }
+}
