@@ -176,6 +176,7 @@ pub fn repair(rows: [List<F64>], held: [(Int, Int)] = [], floor: F64 = 0.0) -> (
   claim terminates
   claim (succeeds or fails :cannot_hold)
     == (is_table and 0.0 <= floor <= 1.0 and repairs.are_pairs(held, rows.size))
+  claim if fails :cannot_hold { not held.is_empty() }
   claim (fails :bad_floor(_)) == (is_table and not (0.0 <= floor <= 1.0))
   claim (fails :bad_pair(_, _))
     == (is_table and 0.0 <= floor <= 1.0 and not repairs.are_pairs(held, rows.size))
@@ -199,6 +200,7 @@ pub fn repair_covariance(
   claim terminates
   claim (succeeds or fails :cannot_hold)
     == (is_table and 0.0 <= floor <= 1.0 and repairs.are_pairs(held, rows.size))
+  claim if fails :cannot_hold { not held.is_empty() }
   claim (fails :bad_floor(_)) == (is_table and not (0.0 <= floor <= 1.0))
   claim (fails :bad_pair(_, _))
     == (is_table and 0.0 <= floor <= 1.0 and not repairs.are_pairs(held, rows.size))

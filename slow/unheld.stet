@@ -40,12 +40,29 @@ fn is_estimate_repaired() -> Bool {
   report.distance.is_near(0.04583, 0.00001)
 }
 
+// The first three variables have this eigenvalue. Beside the other block's, a summary would give
+// any within 1.5e-10 of 0 as 0.
+fn is_moved_only_if_short(smallest: F64, floor: F64) -> Bool {
+  levels: Rows = [[(smallest - 1.0) / 2.0, 0.0], [0.0, 0.99]]
+  (repaired, report) = corrgen.repair(
+    corrgen.block_pattern([3, 1997], levels).matrix,
+    floor: floor,
+  ) catch _ {
+    return false
+  }
+
+  after = repaired.matrix[..3].sum(row => row[..3].sum()) / 3.0
+  (report.largest_move is none) == (smallest >= floor - 1e-10) and after >= floor - 1e-10
+}
+
 fn main() -> u8 {
   checks = [
     ("1,100 variables at 1.01 are repaired", is_overshoot_repaired(1100, 6e-11, 10.995)),
     ("1,500 variables at 1.01 are repaired", is_overshoot_repaired(1500, 1e-10, 14.995)),
     ("1,100 covariances are repaired", are_covariances_repaired()),
     ("a rounded estimate of 2,000 variables is repaired", is_estimate_repaired()),
+    ("a table that meets a tiny floor is unchanged", is_moved_only_if_short(1.2e-10, 1.2e-10)),
+    ("a table that misses a tiny floor is moved", is_moved_only_if_short(-0.5e-10, 0.9e-10)),
   ]
 
   for (name, has_passed) in checks {
