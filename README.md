@@ -206,6 +206,7 @@ Nor is it proved that a good request is always accepted. Some rules below allow 
 **Repairs**
 - A repair always ends, though the proof sets no useful limit on its time.
 - It's refused for its table's form, then its floor, then its pairs, exactly when those are wrong. Any other request succeeds or is refused as `cannot_hold`.
+- With nothing held, it's never refused as `cannot_hold`. That it then finds an answer is checked on every call.
 - `repair` keeps each held entry, from below the diagonal. Only one that was beyond -1 or 1 by at most 1e-10 is changed, to -1 or 1.
 - `repair_covariance` keeps every bit of the variances, and of each held covariance from below the diagonal.
 - The report of `repair` names the entry below the diagonal that changed most, with its old and new values, and the first of any that tie. It names none only if none changed. Removing the table's rounding errors doesn't count as a change.
@@ -220,9 +221,10 @@ Nor is it proved that a good request is always accepted. Some rules below allow 
 - Only one step is proved. Once the eigenvalues are listed largest first, it turns those of at most 8 √size × 2^-52 times the largest into 0, and keeps the others. The eigenvalues themselves, the rank, the condition number and the log determinant are only tested.
 
 ## What's checked on every call
-If one of these checks failed, the call would panic. It's proved that every matrix that you get has passed them, with these tolerances.
+If one of these checks failed, the call would panic. It's proved that every matrix that you get has passed the first two, with these tolerances.
 - The factor of a correlation matrix is multiplied out, and must reproduce each entry within 1e-9. The products come from `math.dot`, which is only tested. A drawn matrix's error is usually below 1e-15.
 - Each entry of a covariance matrix must be its correlation times its two deviations, within 2e-10 of the product of those deviations. Since its factor is that correlation's checked factor, scaled, it reproduces the entry within about 1.2e-9 of that product. That last step is ordinary algebra and is tested, but isn't proved: the scaled factor isn't multiplied out again.
+- A repair with nothing held must find an answer. That it does is only tested, with up to 2,000 variables in slow/unheld.stet.
 
 ## What's only tested
 - That a reference or a block pattern is accepted just when it has no eigenvalue below -1e-10. slow/thousands.stet tries this with nearly 4,000 variables.
@@ -230,7 +232,7 @@ If one of these checks failed, the call would panic. It's proved that every matr
 - That a draw has the eigenvalues that were chosen, and that the summary of its conditioning is right. Both are compared with Jacobi's method.
 - That a repair is the nearest matrix. It's compared with Dykstra's method for up to 6 variables, and with known answers for up to 300.
 - That a repair succeeds whenever it must, leaves a valid table unchanged, and is accepted when it's given back.
-- That a repair meets its floor. An answer is returned only once the package's own eigenvalues say so, and the tests check it by Jacobi's method.
+- That a repair meets its floor. An answer is returned only once Cholesky's method says so, and the tests check it by Jacobi's method.
 - A report's distance and smallest eigenvalue, all of a covariance repair's report, and that a variable with a variance of 0 keeps its zeros.
 - That a rounded entry is exactly the nearest, with ties away from zero and no negative zero. It's compared with the printed digits, at and beside ties, for each number of decimals.
 - That rounding is refused just when the rounded entries have an eigenvalue below -1e-10, that the refusal gives it, and that a floor of size / 2 units prevents it, where that's at most 1.

@@ -36,7 +36,8 @@ fn without_noise(values: [F64]) -> List<F64> {
   values.map(value => if value > noise { value } else { 0.0 })
 }
 
-// As in a summary, one that's too small to tell from rounding is given as 0.
+// As in a summary, one that's too small to tell from rounding is given as 0. So this is for
+// reports, and can't say whether a floor is met.
 internal fn smallest_eigenvalue(rows: [List<F64>]) -> F64 {
   values = eigen.values(rows)
   smallest = values[values.size - 1]

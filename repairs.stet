@@ -6,6 +6,7 @@ import ./correlation { Correlation }
 import ./covariance { Covariance }
 import ./numeric/matrix { Rows, is_square }
 import ./numeric/nearest
+import ./numeric/triangular
 import ./problem { Problem }
 import ./reference { has_sound_pairs, has_unit_diagonal, input_tolerance, is_finite_square }
 import ./report { Report }
@@ -25,9 +26,8 @@ internal fn correlations(rows: [List<F64>], held: [(Int, Int)], floor: F64) -> (
   check_request(rows.size, held, floor)
 
   table = without_rounding(rows)
-  smallest = conditioning.smallest_eigenvalue(table)
-  repaired = nearest_valid(table, held, floor, smallest) else fail :cannot_hold
-  summary = report.compare(table, repaired.matrix, smallest)
+  repaired = nearest_valid(table, held, floor) else fail :cannot_hold
+  summary = report.compare(table, repaired.matrix, conditioning.smallest_eigenvalue(table))
   (repaired, summary)
 }
 
@@ -37,13 +37,13 @@ internal fn covariances(rows: [List<F64>], held: [(Int, Int)], floor: F64) -> (C
   check_request(rows.size, held, floor)
 
   table = without_rounding(scaled)
-  smallest = conditioning.smallest_eigenvalue(table)
-  found = nearest_valid(table, held, floor, smallest) else fail :cannot_hold
+  found = nearest_valid(table, held, floor) else fail :cannot_hold
   repaired = Covariance.of(scaled_back(rows, deviations, table, found.matrix)) catch _ {
     panic("repaired correlations are no longer valid in their units")
   }
 
-  summary = report.compare(table, repaired.correlation.matrix, smallest)
+  summary =
+    report.compare(table, repaired.correlation.matrix, conditioning.smallest_eigenvalue(table))
   (repaired, summary)
 }
 
@@ -94,27 +94,37 @@ internal fn without_rounding(rows: [List<F64>]) -> Rows {
   })
 }
 
-// `smallest` is the table's smallest eigenvalue.
-fn nearest_valid(table: Rows, held: [(Int, Int)], floor: F64, smallest: F64) -> Correlation? {
+fn nearest_valid(table: Rows, held: [(Int, Int)], floor: F64) -> Correlation? {
   proved require is_square(table, table.size), are_pairs(held, table.size)
   claim if result is some(valid) { keeps_correlations(valid.matrix, table, held) }
+  claim if held.is_empty() { result is not none }
 
   // With no floor, the check on a reference decides alone, so that the two never disagree.
-  if (floor == 0.0 or smallest >= floor - input_tolerance) and as_reference(table) is some(valid) {
+  if (floor == 0.0 or is_above(table, floor - input_tolerance))
+      and as_reference(table) is some(valid) {
     return valid
   }
 
   // Only half of the tolerance is used, so that the answer still passes after a change of units.
   var rows = copy table
   for _ in 0..max_searches {
-    rows = with_held(try nearest.find(rows, held, floor), table, held)
-    if as_reference(rows) is some(valid)
-        and conditioning.smallest_eigenvalue(valid.matrix) >= floor - input_tolerance / 2.0 {
+    found = nearest.find(rows, held, floor) else break
+    rows = with_held(found, table, held)
+    if as_reference(rows) is some(valid) and is_above(valid.matrix, floor - input_tolerance / 2.0) {
       return valid
     }
   }
 
+  // Zeros meet any floor, so only a numerical bug could leave this request without an answer.
+  if held.is_empty() { panic("a repair with nothing held found no answer") }
   none
+}
+
+// Whether every eigenvalue is above `limit`. The eigenvalues themselves are only known to within
+// rounding of the largest, which in a large table can be more than the floor.
+fn is_above(rows: [List<F64>], limit: F64) -> Bool {
+  lowered = matrix.build(rows.size, (i, j) => if i == j { rows[i][j] - limit } else { rows[i][j] })
+  triangular.cholesky(lowered, 0.0) is not none
 }
 
 // Makes a symmetric table with a unit diagonal, whose held entries are from `table`, and whose
