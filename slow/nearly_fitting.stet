@@ -1,0 +1,48 @@
+// Holds pairs of an estimate from short data, rounds the rest to 2 decimals, and expects each
+// repair or refusal within a minute. Run it on an idle machine, and watch that it stays under
+// 0.5 GB. It takes minutes, so the gate doesn't run it:
+//
+//     stet build slow/nearly_fitting.stet -o tmp/nearly_fitting && tmp/nearly_fitting
+
+import corrgen
+import random { Rng }
+
+// `has_room` says that the request is known to be possible with a floor 0.001 higher.
+fn is_answered(name: Str, has_room: Bool, is_held: fn(edit Rng, Int, Int) -> Bool) -> Bool {
+  var rng = random.new(1)
+  levels: List<List<F64>> = [[0.5, 0.3, 0.2], [0.3, 0.5, 0.1], [0.2, 0.1, 0.5]]
+  var rows = corrgen.draw_in_blocks(edit rng, [100, 100, 100], levels, 59).matrix
+  var held = List<(Int, Int)>()
+  for i in 0..300 {
+    for j in 0..i {
+      if is_held(edit rng, i, j) { held.push((i, j)) } else { rows[i][j] = rows[i][j].round_to(2) }
+      rows[j][i] = rows[i][j]
+    }
+  }
+
+  start = Clock.monotonic()
+  is_repaired = can_repair(rows, held)
+  time = Clock.monotonic() - start
+  has_passed = time < 60s and (is_repaired or not has_room)
+  verdict = if has_passed { "passed" } else { "FAILED" }
+  outcome = if is_repaired { "repaired" } else { "refused" }
+  Console.print("{verdict}: holding {name} is {outcome} in {time.ms()} ms")
+  has_passed
+}
+
+fn can_repair(rows: [List<F64>], held: [(Int, Int)]) -> Bool {
+  (repaired, _) = corrgen.repair(rows, held) catch :cannot_hold { return false }
+  if held.any(((i, j)) => repaired.matrix[i][j] != rows[i][j]) { panic("a held entry moved") }
+  true
+}
+
+fn main() -> u8 {
+  var results = List<Bool>()
+  for share in [0.3, 0.4, 0.5, 0.6, 0.9] {
+    results.push(
+      is_answered("a share of {share}", share <= 0.46, (edit rng, _, _) => rng.chance(share))
+    )
+  }
+
+  if results.all(has_passed => has_passed) { 0 } else { 1 }
+}
