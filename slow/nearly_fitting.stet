@@ -38,9 +38,28 @@ fn can_repair(rows: [List<F64>], held: [(Int, Int)]) -> Bool {
 
 fn main() -> u8 {
   var results = List<Bool>()
-  for share in [0.3, 0.4, 0.5, 0.6, 0.9] {
+
+  // The room runs out between 0.46 and 0.5, which is where a search is hardest.
+  for thousandths in [
+    100, 200, 300, 400, 440, 460, 470, 480, 485, 490, 495, 500, 600, 750, 900, 990,
+  ] {
+    share = F64(thousandths) / 1000.0
     results.push(
       is_answered("a share of {share}", share <= 0.46, (edit rng, _, _) => rng.chance(share))
+    )
+  }
+
+  for width in [30, 50, 60, 100] {
+    results.push(is_answered("a band of {width}", width == 30, (edit _, i, j) => i - j <= width))
+    results.push(is_answered("{width} whole rows", width == 30, (edit _, _, j) => j < width))
+  }
+
+  for size in [50, 100] {
+    results.push(
+      is_answered("blocks of {size}", size == 50, (edit _, i, j) => i / size == j / size)
+    )
+    results.push(
+      is_answered("all but blocks of {size}", false, (edit _, i, j) => i / size != j / size)
     )
   }
 
