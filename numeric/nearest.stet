@@ -74,13 +74,20 @@ fn Search.new(table: [List<F64>], held: [(Int, Int)], spare: F64) -> Search {
 }
 
 // Newton's method is quick if the smoothing is about the squared distance to go, for each variable.
-// At worst, the table must move this share of the way to a matrix that has room above the floor.
+// With nothing held, the table must at worst move this share of the way to the identity. Held
+// entries may force it much further, but to allow for that would make every step far harder for a
+// table that nearly fits them. So `has_room` raises the smoothing as the distance shows itself.
 fn first_smoothing(size: Int, spare: F64, shortfall: F64, is_holding: Bool) -> F64 {
-  (lift, room) = if is_holding { (least_room, 0.001) } else { (1e-12, spare) }
-  needed = max(shortfall, 0.0) + lift
-  share = needed / (needed + room)
-  0.1 * F64(size) * spare * share * share
+  needed = max(shortfall, 0.0) + if is_holding { least_room } else { 1e-12 }
+  if is_holding {
+    return min(0.01 * needed * needed, most_smoothing(size, spare))
+  }
+
+  share = needed / (needed + spare)
+  most_smoothing(size, spare) * share * share
 }
+
+fn most_smoothing(size: Int, spare: F64) -> F64 { 0.1 * F64(size) * spare }
 
 // Aims at a higher floor, until a matrix comes close enough to show that there's room, or the
 // amounts show that there's none.
@@ -95,7 +102,8 @@ fn Search.has_room(edit self) -> Bool {
     }
 
     if @is_impossible() { return false }
-    _ = @step()
+    needed = 0.1 * @step() / F64(@table.size)
+    @smoothing = max(@smoothing, min(needed, most_smoothing(@table.size, spare)))
   }
 
   false
