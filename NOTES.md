@@ -46,7 +46,7 @@ None.
 - The report describes the table once its rounding is removed, so that removal isn't a move. Of entries whose moves are exactly equal, it names the one in the lowest row, and then column.
 - A covariance table's correlations are repaired, and the floor and the report speak of those. A variable whose variance is 0 counts as uncorrelated with the rest, and keeps its covariances of 0.
 - A repair is refused for the first of these: the table's form, as for a reference but with correlations from -2 to 2; the floor; the first pair that's outside the table or on its diagonal; and held entries that can't be kept.
-- Rule 13 holds at every size and floor, and for covariances too. With less room than it asks, a repair may be refused for its held entries though an answer exists.
+- Rule 13 holds at every size and floor, and for covariances too. With less room than it asks, a repair may be refused for its held entries though an answer exists. That's judged by counting work and not by a clock, so a request's outcome never depends on how busy the machine is.
 
 ### Rounding to decimals
 - Any correlation matrix can be asked for with 1 to 15 decimals. Any other number is refused first, and the problem gives it. No random numbers are used, and covariances aren't rounded.

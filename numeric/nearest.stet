@@ -17,6 +17,9 @@ import ./step_solver { StepSolver }
 // could miss them only by rounding, and still be far from the nearest.
 const least_room = 1e-5
 
+// A request may be refused if it has less room than 0.001. This stays clear of that, for rounding.
+const promised_room = 0.00099
+
 // Most searches take 20 to 40 steps, and the hardest that were tried about 150.
 const max_steps = 500
 
@@ -37,6 +40,8 @@ type Search {
   // A derivative that was taken before the last sharpening predicts its effect far better.
   last_smoothing: F64,
   solver: StepSolver,
+  // Once the solver has done this much work, the search counts as costly.
+  patience: F64,
 }
 
 // Returns a table whose entries below the diagonal are those of the nearest matrix. The held ones
@@ -70,6 +75,8 @@ fn Search.new(table: [List<F64>], held: [(Int, Int)], spare: F64) -> Search {
     smoothing,
     last_smoothing: smoothing,
     solver: StepSolver(table.size, cells),
+    // That's about 4 s for up to 300 variables, and grows as the cost of a step does.
+    patience: 2000.0 * F64(max(table.size, 300)).powi(3),
   }
 }
 
@@ -90,37 +97,57 @@ fn first_smoothing(size: Int, spare: F64, shortfall: F64, is_holding: Bool) -> F
 fn most_smoothing(size: Int, spare: F64) -> F64 { 0.1 * F64(size) * spare }
 
 // Aims at a higher floor, until a matrix comes close enough to show that there's room, or the
-// amounts show that there's none.
+// amounts show that there's too little.
+//
+// Either can take almost any work if the room is close to the aim. So a costly search aims at half
+// of the promised room, and settles for ruling out all of it. Whatever the room is, one of the two
+// then has a wide margin.
 fn Search.has_room(edit self) -> Bool {
   spare = @spare
   if spare <= least_room { return false }
-  @spare -= least_room
+  var aim = least_room, enough = least_room, max_work = F64.infinity()
   for _ in 0..max_steps {
-    if @total_miss() < least_room / 3.0 {
+    @spare = spare - aim
+    if @total_miss() < aim / 3.0 {
       @spare = spare
       return true
     }
 
-    if @is_impossible() { return false }
-    needed = 0.1 * @step() / F64(@table.size)
+    if @is_impossible(spare - enough) { return false }
+    if @is_costly() {
+      if spare <= promised_room { return false }
+      (aim, enough) = (promised_room / 2.0, promised_room)
+      @spare = spare - aim
+
+      // With no room, the amounts grow without limit, and then a sharp corner makes each step far
+      // harder than the last. Part of such a step is often enough to rule the request out.
+      @smoothing = max(@smoothing, 0.01 * spare)
+      @last_smoothing = @smoothing
+      max_work = @solver.work / 2.0
+    }
+
+    needed = 0.1 * @step(max_work) / F64(@table.size)
     @smoothing = max(@smoothing, min(needed, most_smoothing(@table.size, spare)))
   }
 
   false
 }
 
+fn Search.is_costly(self) -> Bool { @solver.work >= @patience }
+
 // Let Y be any matrix that's 0 outside the fixed cells. Those cells then settle the inner product
 // of Y with the answer, which can't be more than the answer's trace times Y's largest eigenvalue.
-// If there's no answer, the amounts grow into a Y that breaks this limit.
-fn Search.is_impossible(self) -> Bool {
+// If there's no answer with `spare` on its diagonal, the amounts grow into a Y that breaks this
+// limit.
+fn Search.is_impossible(self, spare: F64) -> Bool {
   amounts =
     @cells.map(((i, j)) => (@shifted[i][j] - @wanted(i, j)) / if i == j { 2.0 } else { 1.0 })
   var added = matrix.zeros(@table.size)
   positive_part.add_at(edit added, @cells, amounts)
   values = eigen.values(added)
   largest = values[0] + 1e-12 * matrix.length(values)  // This allows for rounding.
-  inner_product = 2.0 * math.exact_dot(amounts, @cells.map(((i, j)) => @wanted(i, j)))
-  inner_product > largest * F64(@table.size) * @spare
+  fixed = @cells.map(((i, j)) => if i == j { spare } else { @table[i][j] })
+  2.0 * math.exact_dot(amounts, fixed) > largest * F64(@table.size) * spare
 }
 
 // Sharpens the corner until it no longer matters, and then steps for as long as that helps.
@@ -154,10 +181,10 @@ fn Search.least_smoothing(self) -> F64 {
 }
 
 // Takes a step of Newton's method. Returns the gain that it predicted, which also limits the square
-// of how far the positive part still had to move.
-fn Search.step(edit self) -> F64 {
+// of how far the positive part still had to move, unless `max_work` cut the step short.
+fn Search.step(edit self, max_work: F64 = F64.infinity()) -> F64 {
   misses = @misses()
-  direction = @direction(misses)
+  direction = @direction(misses, max_work)
   gain = -math.dot(misses, direction)
   @last_smoothing = @smoothing
   @advance(direction, gain)
@@ -165,7 +192,7 @@ fn Search.step(edit self) -> F64 {
 }
 
 // The amounts that would remove the misses if the positive part were linear.
-fn Search.direction(edit self, misses: [F64]) -> List<F64> {
+fn Search.direction(edit self, misses: [F64], max_work: F64) -> List<F64> {
   // The directions in which the positive part hardly responds matter most, and their misses are
   // about as small as its least eigenvalue.
   total = matrix.length(misses)
@@ -178,7 +205,7 @@ fn Search.direction(edit self, misses: [F64]) -> List<F64> {
   // In those directions, rounding alone would cause long steps unless they were damped.
   damping = 10.0 * (F64.epsilon() * max(@split.largest(), @spare)).powi(2) / @smoothing
   derivative = @split.derivative(@cells, @last_smoothing)
-  @solver.solve(derivative, damping, misses.map(miss => -miss), tolerance)
+  @solver.solve(derivative, damping, misses.map(miss => -miss), tolerance, max_work)
 }
 
 // Takes the whole step, unless that overshoots, and then looks for where the function levels out.

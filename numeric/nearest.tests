@@ -1,3 +1,5 @@
+import random { Rng }
+
 fn three(first: F64, second: F64, third: F64) -> Rows {
   [[1.0, first, second], [first, 1.0, third], [second, third, 1.0]]
 }
@@ -33,11 +35,11 @@ test "held entries that leave no room are ruled out in a few steps" {
   table = three(0.9, 0.9, each(-0.9, 0.6, 0.6199))
   var search = Search(table, [(1, 0), (2, 0), (2, 1)], 1.0)
   for _ in 0..30 {
-    if search.is_impossible() { break }
+    if search.is_impossible(1.0) { break }
     _ = search.step()
   }
 
-  expect search.is_impossible()
+  expect search.is_impossible(1.0)
 }
 
 // The amounts are then a multiple of the identity, for which the limit is met exactly.
@@ -45,4 +47,46 @@ test "rounding doesn't rule out held zeros" {
   size = each(2..9)
   table = matrix.build(size, (i, j) => if i == j { 1.0 } else { 0.0 })
   expect find(table, [(1, 0)], each(0.0, 0.1, 0.3, 0.7)) is not none
+}
+
+// Holds about half of a singular matrix's pairs, scaled to leave it this much room, and moves the
+// others by chance.
+fn random_request(edit rng: Rng, size: Size, room: F64) -> (Rows, List<Cell>) {
+  rank = rng.between(1, size)
+  axes = List.filled_by(size, _ => {
+    row = List.filled_by(rank, _ => rng.normal())
+    row.map(x => x / matrix.length(row))
+  })
+
+  spread = [1e-6, 0.003, 0.1, 2.0][rng.below(4)]
+  var table = matrix.build(size, (i, j) => (1.0 - room) * math.dot(axes[i], axes[j]))
+  var held = List<Cell>()
+  for i in 0..size {
+    for j in 0..i {
+      if rng.chance(0.5) { held.push((i, j)) } else { table[i][j] += spread * (rng.float() - 0.5) }
+      table[j][i] = table[i][j]
+    }
+  }
+
+  (table, held)
+}
+
+// Only a large search runs out of patience, so these small ones are given almost none.
+test "a costly search finds the same answer, if it has the promised room" (seed: Int) {
+  var rng = random.new(seed)
+  (table, held) = random_request(edit rng, rng.between(2, 10), 0.001)
+  var search = Search(table, held, 1.0)
+  search.patience = F64(rng.below(20_000))
+  expect search.has_room() and search.converge()
+  expected = find(table, held, 0.0) else panic("there's room")
+  for i, row in search.split.whole(search.smoothing) {
+    for j, entry in row { expect entry.is_near(expected[i][j], 1e-7) }
+  }
+}
+
+test "only a costly search gives up on less room than was promised" {
+  var search = Search(three(0.9999, 0.5, 0.3), [(1, 0)], 1.0)
+  is_patient = each(true, false)
+  if not is_patient { search.patience = 0.0 }
+  expect search.has_room() == is_patient
 }

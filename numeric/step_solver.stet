@@ -19,32 +19,44 @@ const rows_per_pass = 32
 // Beside an entry of the diagonal, this share of it is lost in rounding.
 const negligible = 1e-13
 
-// `factor` is empty until one is needed. Each of its rows ends at the diagonal.
-pub type StepSolver { variable_count: Size, layout: Layout, factor: Rows }
+pub type StepSolver {
+  variable_count: Size,
+  layout: Layout,
+  // This is empty until one is needed. Each of its rows ends at the diagonal.
+  factor: Rows,
+  // The cost of all that it has solved so far. Costs are counts of multiplications, weighted by how
+  // fast each loop was measured to run.
+  pub readonly work: F64,
+}
 
 pub fn StepSolver.new(variable_count: Size, cells: [Cell]) -> StepSolver {
-  StepSolver { variable_count, layout: Layout(variable_count, cells), factor: [] }
+  StepSolver { variable_count, layout: Layout(variable_count, cells), factor: [], work: 0.0 }
 }
 
 // Returns the amounts for which the derivative, with `damping` added to its diagonal, gives
-// `wanted`.
+// `wanted`. If that would cost much more than `max_work`, they only come part of the way.
 pub fn StepSolver.solve(
   edit self,
   derivative: Derivative,
   damping: F64,
   wanted: [F64],
   tolerance: F64,
+  max_work: F64,
 ) -> List<F64> {
-  first = @iterate(derivative, damping, wanted, tolerance, @step_budget(wanted.size))
-  if first.is_close { return first.x }
+  factoring = @factoring_cost(wanted.size)
+  max_steps =
+    (min(factoring, max_work) / @step_cost(wanted.size)).to_int_clamped(steps_with_fresh_factor)
+  first = @iterate(derivative, damping, wanted, tolerance, max_steps)
+  if first.is_close or max_work < factoring { return first.x }
 
+  @work += factoring
   @factor = []  // Two factors at once would double the memory that a repair needs.
   @factor = factorize(derivative.lower_triangle(), damping)
   @iterate(derivative, damping, wanted, tolerance, steps_with_fresh_factor).x
 }
 
 fn StepSolver.iterate(
-  self,
+  edit self,
   derivative: Derivative,
   damping: F64,
   wanted: [F64],
@@ -52,11 +64,13 @@ fn StepSolver.iterate(
   max_steps: Int,
 ) -> Solution {
   rough = @layout.guide(derivative, damping)
-  conjugate.solve(
+  var step_count = 0
+  solution = conjugate.solve(
     wanted,
     tolerance,
     max_steps,
     amounts => {
+      step_count += 1
       var changes = derivative.times(amounts)
       matrix.add_scaled(edit changes, damping, amounts)
       changes
@@ -65,15 +79,20 @@ fn StepSolver.iterate(
       if @factor.is_empty() { rough.apply(residual) } else { undo(@factor, residual) }
     },
   )
+
+  @work += F64(step_count) * @step_cost(wanted.size)
+  solution
 }
 
-// How many steps of conjugate gradients take about as long as a new factor would. The costs are
-// counts of multiplications, weighted by how fast each loop was measured to run.
-fn StepSolver.step_budget(self, cell_count: Int) -> Int {
+fn StepSolver.factoring_cost(self, cell_count: Int) -> F64 {
   (n, m) = (F64(@variable_count), F64(cell_count))
-  factoring = m.powi(3) / 6.0 + m * m * n + n.powi(4) / 2.0
-  step = n.powi(3) + 8.0 * m * n + 8.0 * F64(@factor.size).powi(2)
-  (factoring / step).to_int_clamped(steps_with_fresh_factor)
+  m.powi(3) / 6.0 + m * m * n + n.powi(4) / 2.0
+}
+
+// The cost of one step of conjugate gradients.
+fn StepSolver.step_cost(self, cell_count: Int) -> F64 {
+  (n, m) = (F64(@variable_count), F64(cell_count))
+  n.powi(3) + 8.0 * m * n + 8.0 * F64(@factor.size).powi(2)
 }
 
 // Cholesky's method, in place. Unlike `triangular.cholesky`, it gives a usable factor even for a

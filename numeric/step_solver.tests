@@ -14,3 +14,18 @@ test "a matrix that rounding has made indefinite still gets a factor" {
   factor = factorize([[1.0], [1.0 + 1e-12, 1.0], [0.5, 0.5, 1.0]], 0.0)
   for i, row in factor { expect 0.5 < row[i] < 2.0 }
 }
+
+test "a solve stops near its limit on work, and doesn't factor beyond it" {
+  var rng = random.new(1)
+  entries = matrix.build(20, (_, _) => rng.normal())
+  split = positive_part.Split(matrix.build(20, (i, j) => entries[i][j] + entries[j][i]))
+  cells = List
+    .filled_by(20, i => List.filled_by(i + 1, j => (i, j)))
+    .join([])
+    .filter(((i, j)) => i == j or rng.chance(0.8))
+  var solver = StepSolver(20, cells)
+  (max_work, is_factored) = each((1e6, false), (F64.infinity(), true))
+  _ = solver.solve(split.derivative(cells, 1e-9), 0.0, cells.map(_ => rng.normal()), 1e-9, max_work)
+  expect solver.factor.is_empty() != is_factored
+  expect 5e5 < solver.work <= max_work
+}
