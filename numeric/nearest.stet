@@ -162,9 +162,8 @@ fn Search.converge(edit self) -> Bool {
     has_caught_up = gain < small_gain * F64(@table.size) * @smoothing
       or miss < eigen.noise_floor(@table.size, @split.largest())
     if not has_caught_up { continue }
-    least = @least_smoothing()
-    if @smoothing > 2.0 * least {
-      @smoothing = max(@smoothing / 10.0, least)
+    if not @is_sharp() {
+      @smoothing = max(@smoothing / 10.0, @least_smoothing())
     } else if not (miss < miss_before / 2.0) {
       return true
     }
@@ -172,6 +171,8 @@ fn Search.converge(edit self) -> Bool {
 
   false
 }
+
+fn Search.is_sharp(self) -> Bool { @smoothing <= 2.0 * @least_smoothing() }
 
 // Smoothing moves an eigenvalue by at most its own square root. That's taken down to 1e-8, or less
 // for a small repair, but not to where a step's gain would be lost in rounding.
@@ -194,11 +195,13 @@ fn Search.step(edit self, max_work: F64 = F64.infinity()) -> F64 {
 // The amounts that would remove the misses if the positive part were linear.
 fn Search.direction(edit self, misses: [F64], max_work: F64) -> List<F64> {
   // The directions in which the positive part hardly responds matter most, and their misses are
-  // about as small as its least eigenvalue.
+  // about as small as its least eigenvalue. They also take the most work, so a costly search leaves
+  // more of them to its later steps, until the corner is sharp.
   total = matrix.length(misses)
   needed = 1000.0 * @smoothing / @split.magnitude()
+  least_share = if @is_costly() and not @is_sharp() { 0.01 } else { 1e-4 }
   tolerance = max(
-    needed.clamp(1e-4 * total, 0.1 * total),
+    needed.clamp(least_share * total, 0.1 * total),
     eigen.noise_floor(@table.size, max(@split.largest(), @spare)) / 8.0,
   )
 
