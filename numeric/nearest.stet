@@ -12,6 +12,7 @@ import ./eigen
 import ./matrix { Rows }
 import ./positive_part { Cell, Split }
 import ./step_solver { StepSolver }
+import ./triangular
 
 // Held entries must also allow a floor that's about this much higher. With no room at all, a matrix
 // could miss them only by rounding, and still be far from the nearest.
@@ -115,7 +116,7 @@ fn Search.has_room(edit self) -> Bool {
 
     if @is_impossible(spare - enough) { return false }
     if @is_costly() {
-      if spare <= promised_room { return false }
+      if enough < promised_room and @has_impossible_group(spare - promised_room) { return false }
       (aim, enough) = (promised_room / 2.0, promised_room)
       @spare = spare - aim
 
@@ -148,6 +149,29 @@ fn Search.is_impossible(self, spare: F64) -> Bool {
   largest = values[0] + 1e-12 * matrix.length(values)  // This allows for rounding.
   fixed = @cells.map(((i, j)) => if i == j { spare } else { @table[i][j] })
   2.0 * math.exact_dot(amounts, fixed) > largest * F64(@table.size) * spare
+}
+
+// A group whose pairs are all held must be valid by itself. One that's nearly singular is the usual
+// reason for little room, and the amounts are slow to show it. This tries each variable with as
+// many of those before it as will join.
+fn Search.has_impossible_group(self, spare: F64) -> Bool {
+  fixed = Set.of(@cells)
+  for last in 0..@table.size {
+    var group: List<Int> = [last]
+    for j in reverse 0..last {
+      if group.all(i => fixed.has((i, j))) { group.push(j) }
+    }
+
+    own = matrix.build(group.size, (a, b) => if a == b {
+      spare
+    } else {
+      @table[group[a]][group[b]]
+    })
+
+    if triangular.cholesky(own, 0.0) is none { return true }
+  }
+
+  false
 }
 
 // Sharpens the corner until it no longer matters, and then steps for as long as that helps.

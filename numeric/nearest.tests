@@ -85,8 +85,20 @@ test "a costly search finds the same answer, if it has the promised room" (seed:
 }
 
 test "only a costly search gives up on less room than was promised" {
-  var search = Search(three(0.9999, 0.5, 0.3), [(1, 0)], 1.0)
+  // A ring of four along an arc has room of 0.0001, though each of its pairs has plenty.
+  table = matrix.build(4, (i, j) => 0.9999 * (0.5 * F64(i - j)).cos())
+  var search = Search(table, [(1, 0), (2, 1), (3, 2), (3, 0)], 1.0)
   is_patient = each(true, false)
   if not is_patient { search.patience = 0.0 }
   expect search.has_room() == is_patient
+}
+
+test "a group is impossible just when all of it is held, and it's short of the floor" {
+  // The three together have an eigenvalue of 0.2, and each pair one of 0.6.
+  table = three(-0.4, -0.4, -0.4)
+  whole = Search(table, [(1, 0), (2, 0), (1, 2)], 1.0)
+  expect whole.has_impossible_group(0.799) and not whole.has_impossible_group(0.801)
+  chain = Search(table, [(1, 0), (2, 1)], 1.0)
+  expect chain.has_impossible_group(0.399) and not chain.has_impossible_group(0.401)
+  expect Search(table, [], 1.0).has_impossible_group(-0.001)
 }

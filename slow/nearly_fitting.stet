@@ -49,7 +49,7 @@ fn main() -> u8 {
     )
   }
 
-  for width in [30, 50, 60, 100] {
+  for width in [30, 50, 52, 53, 55, 60, 100] {
     results.push(is_answered("a band of {width}", width == 30, (edit _, i, j) => i - j <= width))
     results.push(is_answered("{width} whole rows", width == 30, (edit _, _, j) => j < width))
   }
