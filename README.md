@@ -98,7 +98,7 @@ A repair is refused for the first of these that applies:
 3. `bad_pair`: a pair is outside the table or on its diagonal.
 4. `cannot_hold`: the held entries leave no room for a valid matrix with this floor, or too little to find an answer.
 
-**The limit.** A repair succeeds if nothing is held, or if it would also be possible with a floor 0.001 higher. With less room than that, it may be refused as `cannot_hold` even though an answer exists. Expect that below about 0.00001, and sooner in a large table. So hold 0.999 and not 1, or 0.9 with a floor of 0.09 and not 0.1.
+**The limit.** A repair succeeds if nothing is held, or if it would also be possible with a floor 0.001 higher. With less room than that, it may be refused as `cannot_hold` even though an answer exists. Expect that below about 0.00001, or anywhere below 0.001 once the search has run for a few seconds, as it may with thousands of held pairs. So hold 0.999 and not 1, or 0.9 with a floor of 0.09 and not 0.1.
 
 The limit covers any held block that's singular, since that leaves no room at all. An estimate's block is singular if it has more variables than the estimate has degrees, as with 100 assets from 60 observations. To keep such a book, repair it alone with a small floor, and hold the result:
 
@@ -119,16 +119,39 @@ for i in 0..100 {
 
 In test/book.stet, that floor moves no entry of the book by more than 0.001.
 
+### How long it takes
 These times were measured on one core, by test/repairs.stet:
 
 | Table | 100 variables | 300 | 500 |
 |-|-|-|-|
-| Rounded, or random, with nothing held | 0.03 s | 0.4 s | 2 s |
-| Two of three sectors held at 0.85 | 0.08 s | 1.3 s | 7 s |
-| A tenth of the pairs held, at random | 0.08 s | 1.7 s | 12 s |
-| A chain held at 0.999, with the rest at -2 or 2 | 0.2 s | 5 s | 70 s |
+| Rounded, or random, with nothing held | 0.03 s | 0.6 s | 3 s |
+| Two of three sectors held at 0.85 | 0.1 s | 2 s | 10 s |
+| A tenth of the pairs held, at random | 0.04 s | 0.8 s | 8 s |
+| A chain held at 0.999, with the rest at -2 or 2 | 0.5 s | 8 s | 85 s |
 
-It's far slower to hold thousands of pairs that leave little room, while the rest of the table is far from fitting them. With 300 variables, the ones that were tried took from 15 s to 8 minutes, and others may take longer. The search may then need 4 bytes times the square of the number of held pairs, which is 0.4 GB for 10,000.
+With nothing held, 2,000 variables take about 2 to 5 minutes.
+
+The times below are for an estimate of 300 variables from 60 observations, in three sectors, with a floor of 0. In the first table, from slow/nearly_fitting.stet, the pairs that aren't held are rounded to 2 decimals. Each request needed under 20 MB.
+
+| Held | Result | Time |
+|-|-|-|
+| Up to 40% of the pairs, at random | repaired | 1 to 4 s |
+| 44% to 48.5%, as the room runs out | repaired | 6 to 17 s |
+| 49% to 99% | refused | 6 to 12 s |
+| A band, whole rows or blocks | either | 1 to 25 s |
+
+**What remains slow** is to hold over 10,000 pairs or so, when they leave little room or nearly settle the rest, and the rest has to move by much more than rounding. It needn't be far from fitting, and a refusal can be as slow as a repair. These were measured, and others may take longer:
+
+| Held | The other entries | Result | Time |
+|-|-|-|-|
+| 47% of the pairs, at random | moved by about 0.1 | repaired | 25 s |
+| 50% | 0 | refused | 80 s |
+| The 30,000 pairs between sectors | raised by 0.05 | repaired | 80 s |
+| The same, times 0.95 | 0.9 | repaired | 90 s |
+| 45%, times 0.999 | random, from -2 to 2 | repaired | 1 minute |
+| 60%, times 0.999 | random, from -2 to 2 | repaired | 8 minutes |
+
+Those needed under 20 MB too. But a search that stalls may need 4 bytes times the square of the number of held pairs, which is 0.4 GB for 10,000 and 1.6 GB for 20,000. With 300 variables, it comes to the first only after about half a minute, and to the second after minutes.
 
 ## Rounding
 If you round a matrix by hand, its factor and summary belong to a slightly different one. Ask for the rounded matrix instead:
@@ -231,6 +254,7 @@ If one of these checks failed, the call would panic. It's proved that every matr
 - That the draws have the right distributions. Even ones are compared with rejection sampling, those near a reference or in blocks with simulated data, and covariances with chosen eigenvalues with a plain rotation. Correlations with chosen eigenvalues are tested to favor no pair of variables and no sign.
 - That a draw has the eigenvalues that were chosen, and that the summary of its conditioning is right. Both are compared with Jacobi's method.
 - That a repair is the nearest matrix. It's compared with Dykstra's method for up to 6 variables, and with known answers for up to 300.
+- That a refusal's message is true, and how long a repair takes.
 - That a repair succeeds whenever it must, leaves a valid table unchanged, and is accepted when it's given back.
 - That a repair meets its floor. An answer is returned only once Cholesky's method says so, and the tests check it by Jacobi's method.
 - A report's distance and smallest eigenvalue, all of a covariance repair's report, and that a variable with a variance of 0 keeps its zeros.

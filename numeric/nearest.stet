@@ -162,10 +162,8 @@ fn Search.has_impossible_group(self, spare: F64) -> Bool {
       if group.all(i => fixed.has((i, j))) { group.push(j) }
     }
 
-    own = matrix.build(group.size, (a, b) => if a == b {
-      spare
-    } else {
-      @table[group[a]][group[b]]
+    own = matrix.build(group.size, (a, b) => {
+      if a == b { spare } else { @table[group[a]][group[b]] }
     })
 
     if triangular.cholesky(own, 0.0) is none { return true }
