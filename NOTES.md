@@ -24,7 +24,7 @@ None.
 - A singular matrix is valid, both as a draw and as a reference.
 - The tolerances are the same at every size. A factor reproduces each correlation within 1e-9, and each covariance within about 1.2e-9 of the product of its two deviations. A covariance's factor needn't be multiplied out again.
 - Input may be off by 1e-10, which allows for another program's rounding but not for a table rounded for print. So a singular matrix of 20 variables that's saved with 10 decimals is refused as a reference. It can be repaired.
-- Chosen eigenvalues that are far apart aren't refused. Asking for a covariance matrix with `[1e12, 1e-4]` gives a singular one, and only its summary says so.
+- Chosen eigenvalues that are far apart aren't refused. Asking for a covariance matrix with `[1e12, 1e-4]` usually gives a singular one, and only its summary says so.
 - A negative eigenvalue is refused however small it is. A total that's off by at most 1e-10 for each eigenvalue is accepted, and they're all scaled to fit it.
 - A reference is refused if its correlations have an eigenvalue below -1e-10. It's repaired only when that's asked for. With many strongly correlated variables, rounding blurs that limit: by about 2e-11 for 4,000 of them, and more for more.
 - Draws with chosen eigenvalues favor no variable and no sign, but aren't exactly even over the correlation matrices that have those eigenvalues.
