@@ -6,19 +6,15 @@
 
 import corrgen
 import random { Rng }
+import ../tests/tables { pairs_where, sector_estimate }
 
 // `has_room` says that the request is known to be possible with a floor 0.001 higher.
 fn is_answered(name: Str, has_room: Bool, is_held: fn(edit Rng, Int, Int) -> Bool) -> Bool {
   var rng = random.new(1)
-  levels: List<List<F64>> = [[0.5, 0.3, 0.2], [0.3, 0.5, 0.1], [0.2, 0.1, 0.5]]
-  var rows = corrgen.draw_in_blocks(edit rng, [100, 100, 100], levels, 59).matrix
-  var held = List<(Int, Int)>()
-  for i in 0..300 {
-    for j in 0..i {
-      if is_held(edit rng, i, j) { held.push((i, j)) } else { rows[i][j] = rows[i][j].round_to(2) }
-      rows[j][i] = rows[i][j]
-    }
-  }
+  estimate = sector_estimate(edit rng, 300)
+  held = pairs_where(300, (i, j) => is_held(edit rng, i, j))
+  var rows = estimate.map(row => row.map(entry => entry.round_to(2)))
+  for (i, j) in held { (rows[i][j], rows[j][i]) = (estimate[i][j], estimate[i][j]) }
 
   start = Clock.monotonic()
   is_repaired = can_repair(rows, held)

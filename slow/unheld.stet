@@ -6,15 +6,10 @@
 
 import corrgen { Correlation }
 import random
-
-type Rows = List<List<F64>>
-
-fn uniform(size: Size, diagonal: F64, elsewhere: F64) -> Rows {
-  List.filled_by(size, i => List.filled_by(size, j => if i == j { diagonal } else { elsewhere }))
-}
+import ../tests/tables { Rows, equicorrelated, in_units }
 
 fn is_overshoot_repaired(size: Size, floor: F64, distance: F64) -> Bool {
-  (repaired, report) = corrgen.repair(uniform(size, 1.0, 1.01), floor: floor) catch _ {
+  (repaired, report) = corrgen.repair(equicorrelated(size, 1.01), floor: floor) catch _ {
     return false
   }
 
@@ -25,10 +20,8 @@ fn is_overshoot_repaired(size: Size, floor: F64, distance: F64) -> Bool {
 }
 
 fn are_covariances_repaired() -> Bool {
-  (repaired, _) = corrgen.repair_covariance(uniform(1100, 4.0, 4.04), floor: 6e-11) catch _ {
-    return false
-  }
-
+  rows = in_units(equicorrelated(1100, 1.01), List.filled(1100, 2.0))
+  (repaired, _) = corrgen.repair_covariance(rows, floor: 6e-11) catch _ { return false }
   every i in 0..1100 { repaired.matrix[i][i] == 4.0 }
 }
 

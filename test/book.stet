@@ -2,15 +2,15 @@
 
 import corrgen
 import random
+import ../tests/tables { build, pairs_where, sector_estimate }
 
 const book_size = 100
 
 fn main() {
   var rng = random.new(1)
-  levels: List<List<F64>> = [[0.5, 0.3, 0.2], [0.3, 0.5, 0.1], [0.2, 0.1, 0.5]]
-  estimate = corrgen.draw_in_blocks(edit rng, [100, 100, 100], levels, 59).matrix
+  estimate = sector_estimate(edit rng, 300)
   var rows = estimate.map(row => row.map(entry => entry.round_to(2)))
-  held = List.filled_by(book_size, i => List.filled_by(i, j => (i, j))).join([])
+  held = pairs_where(book_size, (_, _) => true)
   for (i, j) in held { (rows[i][j], rows[j][i]) = (estimate[i][j], estimate[i][j]) }
 
   // The estimate itself keeps these entries, so a refusal mustn't deny that there's an answer.
@@ -18,7 +18,7 @@ fn main() {
     if not "{problem}".contains("or too little to find an answer") { panic("a refusal is false") }
   }
 
-  book = corrgen.repair(List.filled_by(book_size, i => copy rows[i][..book_size]), floor: 0.002).0
+  book = corrgen.repair(build(book_size, (i, j) => rows[i][j]), floor: 0.002).0
   for (i, j) in held {
     if not book.matrix[i][j].is_near(rows[i][j], 0.001) { panic("the book moved too far") }
     (rows[i][j], rows[j][i]) = (book.matrix[i][j], book.matrix[i][j])

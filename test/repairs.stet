@@ -3,8 +3,7 @@
 
 import corrgen { Correlation }
 import random
-
-type Rows = List<List<F64>>
+import ../tests/tables { Rows, pairs_where, sector_estimate, symmetric }
 
 fn timed(name: Str, rows: Rows, held: [(Int, Int)], floor: F64) {
   start = Clock.monotonic()
@@ -17,42 +16,22 @@ fn timed(name: Str, rows: Rows, held: [(Int, Int)], floor: F64) {
   if held.any(((i, j)) => repaired.matrix[i][j] != rows[i][j]) { panic("a held entry moved") }
 }
 
-// Makes a table from its entries below the diagonal.
-fn symmetric(size: Size, entry: fn(Int, Int) -> F64) -> Rows {
-  lower = List.filled_by(size, i => List.filled_by(i, j => entry(i, j)))
-  List.filled_by(size, i => {
-    List.filled_by(size, j => if i == j { 1.0 } else { lower[max(i, j)][min(i, j)] })
-  })
-}
-
-fn pairs(size: Size, is_held: fn(Int, Int) -> Bool) -> List<(Int, Int)> {
-  var held = List<(Int, Int)>()
-  for i in 0..size {
-    for j in 0..i {
-      if is_held(i, j) { held.push((i, j)) }
-    }
-  }
-
-  held
-}
-
 fn main() {
   size = (Env.args().first()?.to_int()) else 140
   third = size / 3
   var rng = random.new(1)
-  levels: Rows = [[0.5, 0.3, 0.2], [0.3, 0.5, 0.1], [0.2, 0.1, 0.5]]
-  estimate = corrgen.draw_in_blocks(edit rng, [third, third, size - 2 * third], levels, 59).matrix
+  estimate = sector_estimate(edit rng, size)
 
   timed("rounded", symmetric(size, (i, j) => estimate[i][j].round_to(8)), [], 0.0)
   timed("short data, with a floor", estimate, [], 0.05)
   timed("random", symmetric(size, (_, _) => 4.0 * rng.float() - 2.0), [], 0.0)
 
-  between = pairs(size, (i, j) => i / third == 1 and j < third)
+  between = pairs_where(size, (i, j) => i / third == 1 and j < third)
   stressed =
     symmetric(size, (i, j) => if i / third == 1 and j < third { 0.85 } else { estimate[i][j] })
   timed("two sectors held at 0.85", stressed, between, 0.01)
 
-  scattered = pairs(size, (_, _) => rng.chance(0.1))
+  scattered = pairs_where(size, (_, _) => rng.chance(0.1))
   timed("a tenth of the pairs held", estimate, scattered, 0.05)
 
   // The chain leaves the least room for which a repair must succeed, and the rest pulls at it as
@@ -61,7 +40,7 @@ fn main() {
     if i == j + 1 { 0.999 } else if (i / 35 + j / 35) % 2 == 0 { 2.0 } else { -2.0 }
   })
 
-  timed("a chain with little room", twisted, pairs(size, (i, j) => i == j + 1), 0.0)
+  timed("a chain with little room", twisted, pairs_where(size, (i, j) => i == j + 1), 0.0)
 
   start = Clock.monotonic()
   _ = corrgen.repair(stressed, between, 0.9) catch :cannot_hold {

@@ -19,8 +19,8 @@ test "a pattern has each level in its place" {
 }
 
 test "a pattern of three blocks may have one of a single variable" {
-  three: List<List<F64>> = [[0.5, 0.1, -0.2], [0.1, -1.0, 0.3], [-0.2, 0.3, 0.6]]
-  expect corrgen.block_pattern([2, 1, 2], three).matrix == [
+  three_levels: List<List<F64>> = [[0.5, 0.1, -0.2], [0.1, -1.0, 0.3], [-0.2, 0.3, 0.6]]
+  expect corrgen.block_pattern([2, 1, 2], three_levels).matrix == [
     [1.0, 0.5, 0.1, -0.2, -0.2],
     [0.5, 1.0, 0.1, -0.2, -0.2],
     [0.1, 0.1, 1.0, 0.3, 0.3],

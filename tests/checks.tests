@@ -3,6 +3,7 @@
 import corrgen { Correlation, Covariance, Report }
 import math
 import random { Rng }
+import ./tables { Rows, build, symmetric }
 
 pub type SmallSize = Int where 1 <= it <= 12
 
@@ -90,26 +91,14 @@ pub fn expect_eigenvalues(matrix: [List<F64>], expected: [F64], tolerance: F64) 
   for k, value in expected.sorted() { expect found[k].is_near(value, tolerance) }
 }
 
-// The matrix in which every pair of variables has the same correlation.
-pub fn equicorrelated(size: Size, level: F64) -> List<List<F64>> {
-  List.filled_by(size, i => List.filled_by(size, j => if i == j { 1.0 } else { level }))
-}
-
 // The covariances of `count` observations of normal data, whose mean is known to be 0.
-pub fn simulate_covariances(edit rng: Rng, factor: [List<F64>], count: Size) -> List<List<F64>> {
+pub fn simulate_covariances(edit rng: Rng, factor: [List<F64>], count: Size) -> Rows {
   observations = List.filled_by(count, _ => {
     shocks = List.filled_by(factor.size, _ => rng.normal())
     factor.map(row => math.dot(row, shocks))
   })
 
-  List.filled_by(factor.size, i => {
-    List.filled_by(factor.size, j => observations.sum(x => x[i] * x[j]) / F64(count))
-  })
-}
-
-// The table of three variables that has these entries at (1, 0), (2, 0) and (2, 1).
-pub fn three(entries: [F64]) -> List<List<F64>> {
-  [[1.0, entries[0], entries[1]], [entries[0], 1.0, entries[2]], [entries[1], entries[2], 1.0]]
+  build(factor.size, (i, j) => observations.sum(x => x[i] * x[j]) / F64(count))
 }
 
 pub fn distance(first: [List<F64>], second: [List<F64>]) -> F64 {
@@ -143,24 +132,18 @@ pub fn random_request(
   size: Size,
   floor: F64,
   room: F64,
-) -> (List<List<F64>>, List<(Int, Int)>) {
+) -> (Rows, List<(Int, Int)>) {
   degrees = rng.between(1, size)
   singular = corrgen.draw_near(edit rng, corrgen.draw_even(edit rng, size), degrees).matrix
   share_held = [0.0, 0.1, 0.3, 0.6, 0.9][rng.below(5)]
   spread = [1e-8, 1e-4, 0.05, 0.5, 5.0][rng.below(5)]
-  var rows = equicorrelated(size, 0.0), held = List<(Int, Int)>()
-  for i in 0..size {
-    for j in 0..i {
-      rows[i][j] = (1.0 - floor - room) * singular[i][j]
-      if rng.chance(share_held) {
-        held.push(if rng.chance(0.5) { (i, j) } else { (j, i) })
-      } else {
-        rows[i][j] = (rows[i][j] + spread * rng.normal()).clamp(-2.0, 2.0)
-      }
-
-      rows[j][i] = rows[i][j]
-    }
-  }
+  var held = List<(Int, Int)>()
+  rows = symmetric(size, (i, j) => {
+    entry = (1.0 - floor - room) * singular[i][j]
+    if not rng.chance(share_held) { return (entry + spread * rng.normal()).clamp(-2.0, 2.0) }
+    held.push(if rng.chance(0.5) { (i, j) } else { (j, i) })
+    entry
+  })
 
   (rows, held)
 }

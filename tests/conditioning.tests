@@ -1,6 +1,7 @@
 import corrgen { Correlation, Covariance }
 import random
-import ./checks { SmallSize, equicorrelated, expect_eigenvalues, plain_eigenvalues }
+import ./checks { SmallSize, expect_eigenvalues, plain_eigenvalues }
+import ./tables { equicorrelated }
 
 test "the summary of two variables follows from their correlation" {
   var rng = random.new(each(0..5))

@@ -1,6 +1,7 @@
 import corrgen { Correlation, Covariance }
 import random
-import ./checks { SmallSize, equicorrelated, expect_valid_covariance }
+import ./checks { SmallSize, expect_valid_covariance }
+import ./tables { equicorrelated, in_units, symmetric }
 
 test "a covariance matrix keeps its entries, and is taken apart" {
   given = Covariance.of([[4.0, 6.0], [6.0, 25.0]])
@@ -63,10 +64,7 @@ test "a singular table that's off by nearly the tolerance gets a factor, in any 
   exact = corrgen.draw_near(edit rng, corrgen.draw_even(edit rng, size), degrees).matrix
 
   // Inflating the correlations takes each eigenvalue of 0 to -0.99e-10.
-  rows = List.filled_by(size, i => List.filled_by(size, j => {
-    deviations[i] * deviations[j] * if i == j { 1.0 } else { exact[i][j] * (1.0 + 0.99e-10) }
-  }))
-
+  rows = in_units(symmetric(size, (i, j) => exact[i][j] * (1.0 + 0.99e-10)), deviations)
   given = Covariance.of(rows)
   expect given.matrix == rows
   expect_valid_covariance(given, 2e-10)

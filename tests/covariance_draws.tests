@@ -5,6 +5,7 @@ import ./checks {
   SmallSize, expect_eigenvalues, expect_mean, expect_same_distribution, expect_valid_covariance,
   simulate_covariances,
 }
+import ./tables { build }
 
 fn example() -> Covariance {
   Covariance.of([[4.0, 3.0, -0.1], [3.0, 9.0, 0.0], [-0.1, 0.0, 0.01]])
@@ -56,9 +57,9 @@ fn plain_rotation(edit rng: Rng, eigenvalues: [F64]) -> List<List<F64>> {
     axes.push(axis.map(x => x / length))
   }
 
-  List.filled_by(size, i => List.filled_by(size, j => {
+  build(size, (i, j) => {
     math.sum_of_pairs(eigenvalues, axes, (value, axis) => value * axis[i] * axis[j])
-  }))
+  })
 }
 
 test "draws with chosen eigenvalues match a plain rotation that favors no direction" {

@@ -1,12 +1,7 @@
 import corrgen { Covariance }
 import random
-import ./checks { SmallSize, equicorrelated, expect_valid_covariance, three }
-
-fn in_units(correlations: [List<F64>], deviations: [F64]) -> List<List<F64>> {
-  List.filled_by(deviations.size, i => {
-    List.filled_by(deviations.size, j => deviations[i] * deviations[j] * correlations[i][j])
-  })
-}
+import ./checks { SmallSize, expect_valid_covariance }
+import ./tables { equicorrelated, in_units, three }
 
 test "the correlations are repaired, and the report speaks of them" {
   rows: List<List<F64>> = each(

@@ -2,7 +2,8 @@
 
 import corrgen { Correlation, Covariance, Problem }
 import random
-import ./checks { SmallSize, equicorrelated, three }
+import ./checks { SmallSize }
+import ./tables { equicorrelated, three }
 
 test "an entry that's out of range is told the range of its own call" {
   expect corrgen.repair(equicorrelated(2, each(85.0, 2.5, -2.5))) fails problem

@@ -3,13 +3,8 @@
 import corrgen { Correlation }
 import math
 import random
-import ./checks { SmallSize, equicorrelated, expect_valid, plain_eigenvalues, random_request }
-
-type Rows = List<List<F64>>
-
-fn build(size: Size, entry: fn(Int, Int) -> F64) -> Rows {
-  List.filled_by(size, i => List.filled_by(size, j => entry(i, j)))
-}
+import ./checks { SmallSize, expect_valid, plain_eigenvalues, random_request }
+import ./tables { Rows, build, equicorrelated, pairs_where, symmetric }
 
 // Repairs a table, and expects all of rules 7 to 9 of NOTES.md except that it's the nearest.
 fn checked_repair(rows: Rows, held: [(Int, Int)], floor: F64) -> Rows {
@@ -100,8 +95,7 @@ test "with nothing held, every floor is met" (seed: Int, size: SmallSize) {
   var rng = random.new(seed)
 
   // Round numbers give eigenvalues that are equal, or exactly at the floor.
-  entries = build(size, (_, _) => F64(rng.between(-4, 4)) / 2.0)
-  rows = build(size, (i, j) => if i == j { 1.0 } else { entries[max(i, j)][min(i, j)] })
+  rows = symmetric(size, (_, _) => F64(rng.between(-4, 4)) / 2.0)
   _ = checked_repair(rows, [], 1.0 - (0.1).powi(rng.below(18)))
 }
 
@@ -133,19 +127,14 @@ test "a held block between two groups may have a low rank, or nearly so" {
     row.map(x => x / math.dot(row, row).sqrt())
   })
 
-  held = List.filled_by(144, k => (12 + k / 12, k % 12))
-  var rows = equicorrelated(36, 0.0)
-  for i in 0..36 {
-    for j in 0..i {
-      rows[i][j] = if held.has((i, j)) {
-        0.999 * math.dot(loadings[i], loadings[j])
-      } else {
-        4.0 * rng.float() - 2.0
-      }
-
-      rows[j][i] = rows[i][j]
+  held = pairs_where(24, (i, j) => j < 12 <= i)
+  rows = symmetric(36, (i, j) => {
+    if held.has((i, j)) {
+      0.999 * math.dot(loadings[i], loadings[j])
+    } else {
+      4.0 * rng.float() - 2.0
     }
-  }
+  })
 
   // The order of the variables changes every rounding error, but not the answer.
   flipped = checked_repair(

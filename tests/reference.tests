@@ -1,7 +1,8 @@
 import corrgen { Correlation }
 import math
 import random
-import ./checks { SmallSize, equicorrelated, expect_valid, plain_eigenvalues }
+import ./checks { SmallSize, expect_valid, plain_eigenvalues }
+import ./tables { build, equicorrelated, symmetric }
 
 test "a valid reference keeps its entries, and gets its Cholesky factor" {
   reference = Correlation.of([[1.0, 0.6], [0.6, 1.0]])
@@ -71,10 +72,7 @@ test "the correlations of any data are accepted" (seed: Int, size: SmallSize, co
   var rng = random.new(seed)
   series = List.filled_by(size, _ => List.filled_by(count, _ => rng.normal()))
   lengths = series.map(x => math.dot(x, x).sqrt())
-  rows = List.filled_by(size, i => List.filled_by(size, j => {
-    math.dot(series[i], series[j]) / lengths[i] / lengths[j]
-  }))
-
+  rows = build(size, (i, j) => math.dot(series[i], series[j]) / lengths[i] / lengths[j])
   reference = Correlation.of(rows)
   expect_valid(reference)
   expect reference.conditioning().rank == min(size, count)
@@ -82,14 +80,7 @@ test "the correlations of any data are accepted" (seed: Int, size: SmallSize, co
 
 test "a table of random correlations is accepted just when it has no negative eigenvalue" {
   var rng = random.new(each(0..300))
-  var rows = equicorrelated(4, 0.0)
-  for i in 0..4 {
-    for j in 0..i {
-      rows[i][j] = 2.0 * rng.float() - 1.0
-      rows[j][i] = rows[i][j]
-    }
-  }
-
+  rows = symmetric(4, (_, _) => 2.0 * rng.float() - 1.0)
   if plain_eigenvalues(rows)[0] >= 0.0 {
     expect Correlation.of(rows).matrix == rows
   } else {

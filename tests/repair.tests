@@ -1,6 +1,7 @@
 import corrgen { Correlation, Report }
 import random
-import ./checks { equicorrelated, expect_valid, three }
+import ./checks { expect_valid }
+import ./tables { equicorrelated, symmetric, three }
 
 fn table_a() -> List<List<F64>> { three([0.9, 0.7, -0.4]) }
 
@@ -166,10 +167,7 @@ test "an estimate from short data that was rounded is repaired to within its rou
 test "a stress between two sectors is held, repaired and drawn around" {
   set_time_limit(120s)
   given: List<List<F64>> = [[0.5, 0.8, 0.3], [0.8, 0.5, 0.1], [0.3, 0.1, 0.5]]
-  rows = List.filled_by(300, i => {
-    List.filled_by(300, j => if i == j { 1.0 } else { given[i / 100][j / 100] })
-  })
-
+  rows = symmetric(300, (i, j) => given[i / 100][j / 100])
   (repaired, report) =
     corrgen.repair(rows, List.filled_by(10_000, k => (k / 100, 100 + k % 100)), 0.01)
   levels: List<List<F64>> = [

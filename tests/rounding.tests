@@ -1,6 +1,7 @@
 import corrgen { Correlation, Move, Report }
 import random { Rng }
-import ./checks { SmallSize, equicorrelated, expect_valid, plain_eigenvalues, three }
+import ./checks { SmallSize, expect_valid, plain_eigenvalues }
+import ./tables { equicorrelated, three }
 
 fn round_three(entries: [F64], decimals: Int) -> (Correlation, Report) {
   corrgen.round(Correlation.of(three(entries)), decimals)
