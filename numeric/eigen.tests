@@ -1,5 +1,6 @@
 import math { pi }
 import random
+import ./samples { random_with_ties }
 
 expect values([[3.0]]) == [3.0]
 expect values(matrix.zeros(3)) == [0.0, 0.0, 0.0]
@@ -50,9 +51,8 @@ test "the eigenvectors are orthonormal, and each has its eigenvalue" (seed: Int)
   var rng = random.new(seed)
   size = rng.between(1, 9)
 
-  // Small integers give many repeated eigenvalues, and zeros in the band.
-  entries = matrix.build(size, (_, _) => F64(rng.between(-1, 1)))
-  rows = matrix.build(size, (i, j) => entries[min(i, j)][max(i, j)])
+  // Small integers also give zeros in the band.
+  rows = random_with_ties(edit rng, size)
   (found, vectors) = decompose(rows)
   for k, vector in vectors {
     for i in 0..size {

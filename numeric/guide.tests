@@ -1,13 +1,7 @@
 import math
 import random
 import ./positive_part { Split }
-
-fn cells_where(size: Size, is_held: fn(Int, Int) -> Bool) -> List<Cell> {
-  List
-    .filled_by(size, i => List.filled_by(i + 1, j => (i, j)))
-    .join([])
-    .filter(((i, j)) => i == j or is_held(i, j))
-}
+import ./samples { cells_where, random_symmetric }
 
 test "sectors are the variables that are held alike" {
   // Variables 0 and 2 are held to each other and to 1 and 4, and 3 isn't held.
@@ -23,8 +17,7 @@ test "a guide is symmetric and positive definite, whatever is held" (seed: Int) 
   var rng = random.new(seed)
   size = rng.between(1, 7)
   cells = cells_where(size, (_, _) => rng.chance(0.5))
-  entries = matrix.build(size, (_, _) => rng.normal())
-  split = Split(matrix.build(size, (i, j) => entries[i][j] + entries[j][i]))
+  split = Split(random_symmetric(edit rng, size))
   layout = Layout(size, cells)
   rough = layout.guide(split.derivative(cells, 0.1), 1e-3)
   (x, y) = (cells.map(_ => rng.normal()), cells.map(_ => rng.normal()))
@@ -35,8 +28,7 @@ test "a guide is symmetric and positive definite, whatever is held" (seed: Int) 
 test "a guide is exact when everything is held" {
   var rng = random.new(each(0..5))
   cells = cells_where(4, (_, _) => true)
-  entries = matrix.build(4, (_, _) => rng.normal())
-  split = Split(matrix.build(4, (i, j) => entries[i][j] + entries[j][i]))
+  split = Split(random_symmetric(edit rng, 4))
   derivative = split.derivative(cells, 0.1)
   layout = Layout(4, cells)
   amounts = cells.map(_ => rng.normal())

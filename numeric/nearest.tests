@@ -1,12 +1,9 @@
 import random { Rng }
-
-fn three(first: F64, second: F64, third: F64) -> Rows {
-  [[1.0, first, second], [first, 1.0, third], [second, third, 1.0]]
-}
+import ../tests/tables { equicorrelated, symmetric, three }
 
 // Higham (2002), "Computing the nearest correlation matrix", section 2.
 test "a published example has its published answer" {
-  found = find(three(1.0, 0.0, 1.0), [], 0.0) else panic("nothing is held")
+  found = find(three([1.0, 0.0, 1.0]), [], 0.0) else panic("nothing is held")
   expect found[1][0].is_near(0.7607, 1e-4) and found[2][1].is_near(0.7607, 1e-4)
   expect found[2][0].is_near(0.1573, 1e-4)
 }
@@ -15,8 +12,7 @@ test "equal correlations stop where an eigenvalue reaches the floor" {
   size = each(2, 3, 12)
   floor = each(0.0, 0.3, 0.999, 1.0 - 1e-7, 1.0)
   (level, edge) = each((2.0, 1.0 - floor), (-2.0, -(1.0 - floor) / F64(size - 1)))
-  table = matrix.build(size, (i, j) => if i == j { 1.0 } else { level })
-  found = find(table, [], floor) else panic("nothing is held")
+  found = find(equicorrelated(size, level), [], floor) else panic("nothing is held")
   for i in 0..size {
     for j in 0..i { expect found[i][j].is_near(edge, 1e-12) }
   }
@@ -27,12 +23,12 @@ test "two held entries leave the third a known range" {
   (a, b) = (each(0.1, 0.5, 1.0), each(0.05, 0.7))
   (given, edge) = each((-2.0, (a + b).cos()), (2.0, (a - b).cos()))
   found =
-    find(three(a.cos(), b.cos(), given), [(0, 1), (2, 0), (1, 0)], 0.0) else panic("there's room")
+    find(three([a.cos(), b.cos(), given]), [(0, 1), (2, 0), (1, 0)], 0.0) else panic("there's room")
   expect found[2][1].is_near(edge, 1e-9)
 }
 
 test "held entries that leave no room are ruled out in a few steps" {
-  table = three(0.9, 0.9, each(-0.9, 0.6, 0.6199))
+  table = three([0.9, 0.9, each(-0.9, 0.6, 0.6199)])
   var search = Search(table, [(1, 0), (2, 0), (2, 1)], 1.0)
   for _ in 0..30 {
     if search.is_impossible(1.0) { break }
@@ -44,14 +40,13 @@ test "held entries that leave no room are ruled out in a few steps" {
 
 // The amounts are then a multiple of the identity, for which the limit is met exactly.
 test "rounding doesn't rule out held zeros" {
-  size = each(2..9)
-  table = matrix.build(size, (i, j) => if i == j { 1.0 } else { 0.0 })
+  table = equicorrelated(each(2..9), 0.0)
   expect find(table, [(1, 0)], each(0.0, 0.1, 0.3, 0.7)) is not none
 }
 
 // Holds about half of a singular matrix's pairs, scaled to leave it this much room, and moves the
 // others by chance.
-fn random_request(edit rng: Rng, size: Size, room: F64) -> (Rows, List<Cell>) {
+fn half_held_request(edit rng: Rng, size: Size, room: F64) -> (Rows, List<Cell>) {
   rank = rng.between(1, size)
   axes = List.filled_by(size, _ => {
     row = List.filled_by(rank, _ => rng.normal())
@@ -59,14 +54,13 @@ fn random_request(edit rng: Rng, size: Size, room: F64) -> (Rows, List<Cell>) {
   })
 
   spread = [1e-6, 0.003, 0.1, 2.0][rng.below(4)]
-  var table = matrix.build(size, (i, j) => (1.0 - room) * math.dot(axes[i], axes[j]))
   var held = List<Cell>()
-  for i in 0..size {
-    for j in 0..i {
-      if rng.chance(0.5) { held.push((i, j)) } else { table[i][j] += spread * (rng.float() - 0.5) }
-      table[j][i] = table[i][j]
-    }
-  }
+  table = symmetric(size, (i, j) => {
+    entry = (1.0 - room) * math.dot(axes[i], axes[j])
+    if not rng.chance(0.5) { return entry + spread * (rng.float() - 0.5) }
+    held.push((i, j))
+    entry
+  })
 
   (table, held)
 }
@@ -74,7 +68,7 @@ fn random_request(edit rng: Rng, size: Size, room: F64) -> (Rows, List<Cell>) {
 // Only a large search runs out of patience, so these small ones are given almost none.
 test "a costly search finds the same answer, if it has the promised room" (seed: Int) {
   var rng = random.new(seed)
-  (table, held) = random_request(edit rng, rng.between(2, 10), 0.001)
+  (table, held) = half_held_request(edit rng, rng.between(2, 10), 0.001)
   var search = Search(table, held, 1.0)
   search.patience = F64(rng.below(20_000))
   expect search.has_room() and search.converge()
@@ -95,7 +89,7 @@ test "only a costly search gives up on less room than was promised" {
 
 test "a group is impossible just when all of it is held, and it's short of the floor" {
   // The three together have an eigenvalue of 0.2, and each pair one of 0.6.
-  table = three(-0.4, -0.4, -0.4)
+  table = equicorrelated(3, -0.4)
   whole = Search(table, [(1, 0), (2, 0), (1, 2)], 1.0)
   expect whole.has_impossible_group(0.799) and not whole.has_impossible_group(0.801)
   chain = Search(table, [(1, 0), (2, 1)], 1.0)

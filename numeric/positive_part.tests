@@ -1,21 +1,5 @@
-import random { Rng }
-
-fn random_symmetric(edit rng: Rng, size: Size) -> Rows {
-  // Small integers give many eigenvalues that are equal, or 0.
-  entries = matrix.build(size, (_, _) => F64(rng.between(-1, 1)))
-  matrix.build(size, (i, j) => entries[max(i, j)][min(i, j)])
-}
-
-fn random_cells(edit rng: Rng, size: Size) -> List<Cell> {
-  var cells = List<Cell>()
-  for i in 0..size {
-    for j in 0..=i {
-      if i == j or rng.chance(0.5) { cells.push((i, j)) }
-    }
-  }
-
-  cells
-}
+import random
+import ./samples { cells_where, random_with_ties }
 
 test "a negative eigenvalue is dropped, and a positive one is kept" {
   found = Split([[1.0, 2.0], [2.0, 1.0]]).entries([(0, 0), (1, 0), (1, 1)], 1e-30)
@@ -31,8 +15,8 @@ test "a smoothed eigenvalue keeps its digits, however far it is from 0" {
 test "the derivative gives the change that a small step makes" (seed: Int) {
   var rng = random.new(seed)
   size = rng.between(1, 6)
-  rows = random_symmetric(edit rng, size)
-  cells = random_cells(edit rng, size)
+  rows = random_with_ties(edit rng, size)
+  cells = cells_where(size, (_, _) => rng.chance(0.5))
   amounts = cells.map(_ => rng.normal())
   [before, after] = [-1e-6, 1e-6].map(stride => {
     var moved = copy rows
@@ -49,8 +33,8 @@ test "the derivative gives the change that a small step makes" (seed: Int) {
 test "the rough diagonal is never too small by more than half" (seed: Int) {
   var rng = random.new(seed)
   size = rng.between(1, 6)
-  split = Split(random_symmetric(edit rng, size))
-  cells = random_cells(edit rng, size)
+  split = Split(random_with_ties(edit rng, size))
+  cells = cells_where(size, (_, _) => rng.chance(0.5))
   derivative = split.derivative(cells, 0.01)
   for k, rough in derivative.rough_diagonal() {
     exact = derivative.times(List.filled_by(cells.size, at => if at == k { 1.0 } else { 0.0 }))[k]
@@ -62,8 +46,8 @@ test "the rough diagonal is never too small by more than half" (seed: Int) {
 test "the derivative's matrix has the response of each cell to each amount" (seed: Int) {
   var rng = random.new(seed)
   size = rng.between(1, 6)
-  split = Split(random_symmetric(edit rng, size))
-  cells = random_cells(edit rng, size)
+  split = Split(random_with_ties(edit rng, size))
+  cells = cells_where(size, (_, _) => rng.chance(0.5))
   derivative = split.derivative(cells, 0.01)
   for k, row in derivative.lower_triangle() {
     responses = derivative.times(List.filled_by(cells.size, at => if at == k { 1.0 } else { 0.0 }))

@@ -1,4 +1,5 @@
 import random
+import ./samples { cells_where, random_symmetric }
 
 test "a factor undoes its matrix, across several passes" {
   size = each(1, 5, 32, 33, 70)
@@ -17,12 +18,8 @@ test "a matrix that rounding has made indefinite still gets a factor" {
 
 test "a solve stops near its limit on work, and doesn't factor beyond it" {
   var rng = random.new(1)
-  entries = matrix.build(20, (_, _) => rng.normal())
-  split = positive_part.Split(matrix.build(20, (i, j) => entries[i][j] + entries[j][i]))
-  cells = List
-    .filled_by(20, i => List.filled_by(i + 1, j => (i, j)))
-    .join([])
-    .filter(((i, j)) => i == j or rng.chance(0.8))
+  split = positive_part.Split(random_symmetric(edit rng, 20))
+  cells = cells_where(20, (_, _) => rng.chance(0.8))
   var solver = StepSolver(20, cells)
   (max_work, is_factored) = each((1e6, false), (F64.infinity(), true))
   _ = solver.solve(split.derivative(cells, 1e-9), 0.0, cells.map(_ => rng.normal()), 1e-9, max_work)
