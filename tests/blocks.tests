@@ -3,8 +3,9 @@ import random
 import ./checks {
   SmallSize, expect_mean, expect_same_distribution, expect_valid, simulate_covariances,
 }
+import ./tables { Rows }
 
-const levels: List<List<F64>> = [[0.7, -0.2], [-0.2, 0.4]]
+const levels: Rows = [[0.7, -0.2], [-0.2, 0.4]]
 
 test "a pattern has each level in its place" {
   pattern = corrgen.block_pattern([2, 3], levels)
@@ -19,7 +20,7 @@ test "a pattern has each level in its place" {
 }
 
 test "a pattern of three blocks may have one of a single variable" {
-  three_levels: List<List<F64>> = [[0.5, 0.1, -0.2], [0.1, -1.0, 0.3], [-0.2, 0.3, 0.6]]
+  three_levels: Rows = [[0.5, 0.1, -0.2], [0.1, -1.0, 0.3], [-0.2, 0.3, 0.6]]
   expect corrgen.block_pattern([2, 1, 2], three_levels).matrix == [
     [1.0, 0.5, 0.1, -0.2, -0.2],
     [0.5, 1.0, 0.1, -0.2, -0.2],
@@ -79,7 +80,7 @@ test "a draw in blocks is the same as a draw near their pattern" (seed: Int, deg
 }
 
 test "levels that suit small blocks can be impossible for large ones" {
-  strong_between: List<List<F64>> = [[0.2, 0.5], [0.5, 0.2]]
+  strong_between: Rows = [[0.2, 0.5], [0.5, 0.2]]
   expect corrgen.block_pattern([2, 2], strong_between) succeeds
   var rng = random.new(1)
   expect corrgen.draw_in_blocks(
@@ -101,16 +102,12 @@ test "bad blocks are reported by their place in the levels" {
   expect corrgen.block_pattern([1 << 24, 1], levels) fails :bad_size(16_777_217)
   expect corrgen.block_pattern([3, 3], [[0.5, 0.1], [0.1]]) fails :not_square(1)
   expect corrgen.block_pattern([3, 3], [[0.5, F64.nan()], [0.1, 0.5]]) fails :not_finite(0, 1)
-  expect corrgen.block_pattern([3, 1], [[0.5, 0.1], [0.1, 1.5]]) fails :correlation_out_of_range(
-    1,
-    1,
-  )
   expect corrgen.block_pattern([2, 2, 2], levels) fails :wrong_count(2, 3)
   expect corrgen.block_pattern([3, 3], [[0.5, 0.1], [0.2, 0.5]]) fails :not_symmetric(1, 0)
-  expect corrgen.block_pattern([3, 3], [[0.5, 0.1], [0.1, 1.5]]) fails :correlation_out_of_range(
-    1,
-    1,
-  )
+
+  // The level inside a block of one variable is never used, but it must be in range too.
+  too_high: Rows = [[0.5, 0.1], [0.1, 1.5]]
+  expect corrgen.block_pattern([3, each(1, 3)], too_high) fails :correlation_out_of_range(1, 1)
 }
 
 test "independent blocks keep their entries, with exact zeros between them" (

@@ -1,16 +1,9 @@
 import corrgen { Correlation, Report }
 import random
-import ./checks { expect_valid }
+import ./checks { expect_entries_near, expect_valid }
 import ./tables { equicorrelated, symmetric, three }
 
 fn table_a() -> List<List<F64>> { three([0.9, 0.7, -0.4]) }
-
-fn expect_entries(repaired: Correlation, expected: [F64]) {
-  expect_valid(repaired)
-  for k, (i, j) in [(1, 0), (2, 0), (2, 1)] {
-    expect repaired.matrix[i][j].is_near(expected[k], 1e-6)
-  }
-}
 
 fn expect_move(report: Report, row: Int, column: Int, old_value: F64, new_value: F64) {
   expect report.largest_move is some(move)
@@ -20,7 +13,7 @@ fn expect_move(report: Report, row: Int, column: Int, old_value: F64, new_value:
 
 test "an invalid table is repaired to the nearest valid matrix, but only when asked" {
   (repaired, report) = corrgen.repair(table_a())
-  expect_entries(repaired, [0.6942185, 0.5258644, -0.2471440])
+  expect_entries_near(repaired, [0.6942185, 0.5258644, -0.2471440])
   expect repaired.conditioning().rank == 2
   expect report.distance.is_near(0.4382561, 1e-6)
   expect report.smallest_eigenvalue_before.is_near(-0.3536360, 1e-6)
@@ -30,7 +23,7 @@ test "an invalid table is repaired to the nearest valid matrix, but only when as
 
 test "a floor becomes the smallest eigenvalue" {
   (repaired, report) = corrgen.repair(table_a(), floor: 0.1)
-  expect_entries(repaired, [0.6337891, 0.4770957, -0.2058460])
+  expect_entries_near(repaired, [0.6337891, 0.4770957, -0.2058460])
   expect report.distance.is_near(0.5625839, 1e-6)
   summary = repaired.conditioning()
   expect summary.rank == 3 and summary.smallest_eigenvalue.is_near(0.1, 1e-10)
@@ -38,7 +31,7 @@ test "a floor becomes the smallest eigenvalue" {
 
 test "a held entry is kept exactly, and the others make room" {
   (repaired, report) = corrgen.repair(table_a(), [(0, 1)], 0.05)
-  expect_entries(repaired, [0.9, 0.2924972, -0.0122609])
+  expect_entries_near(repaired, [0.9, 0.2924972, -0.0122609])
   expect repaired.matrix[1][0] == 0.9
   expect report.distance.is_near(0.7954874, 1e-6)
   expect_move(report, 2, 0, 0.7, 0.2924972)
@@ -51,13 +44,13 @@ test "a held entry that's just short of 1 leaves room enough" {
   )
 
   (repaired, report) = corrgen.repair(three([held, 0.5, 0.3]), [(1, 0)])
-  expect_entries(repaired, expected)
+  expect_entries_near(repaired, expected)
   expect repaired.matrix[1][0] == held and report.distance.is_near(distance, 1e-6)
 }
 
 test "pairs may come in either order, or repeat" {
   repaired = corrgen.repair(table_a(), [(1, 0), (0, 2), (0, 1)]).0
-  expect_entries(repaired, [0.9, 0.7, 0.3187124])
+  expect_entries_near(repaired, [0.9, 0.7, 0.3187124])
   expect repaired.matrix[0] == [1.0, 0.9, 0.7]
 }
 

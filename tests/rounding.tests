@@ -7,17 +7,17 @@ fn round_three(entries: [F64], decimals: Int) -> (Correlation, Report) {
   corrgen.round(Correlation.of(three(entries)), decimals)
 }
 
-// The bits are compared, so that a negative zero doesn't pass for 0.
-fn expect_entries(rounded: Correlation, expected: [F64]) {
+// Entries are compared by their bits, so that a negative zero doesn't pass for 0.
+fn bits_of(rows: [List<F64>]) -> List<u64> { rows.join([]).map(entry => entry.bits()) }
+
+fn expect_exact_entries(rounded: Correlation, expected: [F64]) {
   expect_valid(rounded)
-  for k, (i, j) in [(1, 0), (2, 0), (2, 1)] {
-    expect rounded.matrix[i][j].bits() == expected[k].bits()
-  }
+  expect bits_of(rounded.matrix) == bits_of(three(expected))
 }
 
 test "a matrix is rounded, with a report and a summary of its own" {
   (rounded, report) = round_three([0.61803, -0.27449, 0.10562], 2)
-  expect_entries(rounded, [0.62, -0.27, 0.11])
+  expect_exact_entries(rounded, [0.62, -0.27, 0.11])
   expect report.distance.is_near(0.0092979, 1e-6)
   expect report.smallest_eigenvalue_before.is_near(0.2801108, 1e-6)
   expect report.largest_move == Move { row: 2, column: 0, old_value: -0.27449, new_value: -0.27 }
@@ -26,26 +26,26 @@ test "a matrix is rounded, with a report and a summary of its own" {
 
 test "the factor is that of the rounded entries" {
   rounded = round_three([0.61803, -0.27449, 0.10562], 1).0
-  expect_entries(rounded, [0.6, -0.3, 0.1])
+  expect_exact_entries(rounded, [0.6, -0.3, 0.1])
   factor: List<List<F64>> = [[1.0, 0.0, 0.0], [0.6, 0.8, 0.0], [-0.3, 0.35, 0.8874120]]
   expect checks.distance(rounded.factor, factor) < 1e-6
 }
 
 test "the entry that moves most depends on the decimals" {
   (rounded, report) = round_three([0.61803, -0.27449, 0.10562], 4)
-  expect_entries(rounded, [0.618, -0.2745, 0.1056])
+  expect_exact_entries(rounded, [0.618, -0.2745, 0.1056])
   expect report.largest_move == Move { row: 1, column: 0, old_value: 0.61803, new_value: 0.618 }
 }
 
 test "only an exact tie goes away from zero, and a zero isn't negative" {
-  expect_entries(round_three([0.125, -0.375, -0.004], 2).0, [0.13, -0.38, 0.0])
-  expect_entries(round_three([0.285, 0.145, 0.005], 2).0, [0.28, 0.14, 0.01])
+  expect_exact_entries(round_three([0.125, -0.375, -0.004], 2).0, [0.13, -0.38, 0.0])
+  expect_exact_entries(round_three([0.285, 0.145, 0.005], 2).0, [0.28, 0.14, 0.01])
 }
 
 test "a matrix that has few enough decimals comes back exactly" {
   decimals = each(1, 15)
   (rounded, report) = round_three([0.8, -0.3, 0.1], decimals)
-  expect_entries(rounded, [0.8, -0.3, 0.1])
+  expect_exact_entries(rounded, [0.8, -0.3, 0.1])
   expect report.distance == 0.0 and report.largest_move is none
   expect report.smallest_eigenvalue_before.is_near(0.1090049, 1e-6)
 
@@ -56,14 +56,14 @@ test "a matrix that has few enough decimals comes back exactly" {
 
 test "a negative zero loses its sign, which isn't a move" {
   (rounded, report) = round_three([0.8, -0.0, 0.1], 1)
-  expect_entries(rounded, [0.8, 0.0, 0.1])
+  expect_exact_entries(rounded, [0.8, 0.0, 0.1])
   expect report.distance == 0.0 and report.largest_move is none
 }
 
 test "a repaired matrix is rounded and drawn around" {
   repaired = corrgen.repair(three([0.9, 0.7, -0.4]), [(0, 1)], 0.05).0
   rounded = corrgen.round(repaired, 3).0
-  expect_entries(rounded, [0.9, 0.292, -0.012])
+  expect_exact_entries(rounded, [0.9, 0.292, -0.012])
   expect rounded.conditioning().smallest_eigenvalue.is_near(0.0502375, 1e-6)
   var rng = random.new(1)
   expect corrgen.draw_near(edit rng, rounded, 60).conditioning().rank == 3
@@ -141,7 +141,7 @@ test "any matrix is rounded as it prints, or else that's invalid" (size: SmallSi
 
   expect smallest >= -1e-10 - 1e-13
   expect_valid(rounded, 1e-9)
-  expect rounded.matrix.join([]).map(x => x.bits()) == printed.join([]).map(x => x.bits())
+  expect bits_of(rounded.matrix) == bits_of(printed)
   checks.expect_true_report(report, given.matrix, rounded.matrix)
   expect_valid(corrgen.draw_near(edit rng, rounded, 60))
 
