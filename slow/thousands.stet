@@ -5,6 +5,7 @@
 
 import corrgen
 import random
+import ./verdicts { Verdicts }
 
 // The first two blocks have eigenvalues of 0, and the third has one of -excess.
 fn is_accepted(excess: F64) -> Bool {
@@ -28,15 +29,9 @@ fn do_draws_keep_rank() -> Bool {
 }
 
 fn main() -> u8 {
-  checks = [
-    ("an eigenvalue of -1.5e-10 is refused", not is_accepted(1.5e-10)),
-    ("an eigenvalue of -0.5e-10 is accepted", is_accepted(0.5e-10)),
-    ("draws near a reference of rank 2 have rank 2", do_draws_keep_rank()),
-  ]
-
-  for (name, has_passed) in checks {
-    Console.print("{if has_passed { "passed" } else { "FAILED" }}: {name}")
-  }
-
-  if checks.all(((_, has_passed)) => has_passed) { 0 } else { 1 }
+  var checks = Verdicts()
+  checks.record("an eigenvalue of -1.5e-10 is refused", not is_accepted(1.5e-10))
+  checks.record("an eigenvalue of -0.5e-10 is accepted", is_accepted(0.5e-10))
+  checks.record("draws near a reference of rank 2 have rank 2", do_draws_keep_rank())
+  checks.exit_code()
 }

@@ -7,6 +7,7 @@
 import corrgen { Correlation }
 import random
 import ../tests/tables { Rows, equicorrelated, in_units }
+import ./verdicts { Verdicts }
 
 fn is_overshoot_repaired(size: Size, floor: F64, distance: F64) -> Bool {
   (repaired, report) = corrgen.repair(equicorrelated(size, 1.01), floor: floor) catch _ {
@@ -49,18 +50,18 @@ fn is_moved_only_if_short(smallest: F64, floor: F64) -> Bool {
 }
 
 fn main() -> u8 {
-  checks = [
-    ("1,100 variables at 1.01 are repaired", is_overshoot_repaired(1100, 6e-11, 10.995)),
-    ("1,500 variables at 1.01 are repaired", is_overshoot_repaired(1500, 1e-10, 14.995)),
-    ("1,100 covariances are repaired", are_covariances_repaired()),
-    ("a rounded estimate of 2,000 variables is repaired", is_estimate_repaired()),
-    ("a table that meets a tiny floor is unchanged", is_moved_only_if_short(1.2e-10, 1.2e-10)),
-    ("a table that misses a tiny floor is moved", is_moved_only_if_short(-0.5e-10, 0.9e-10)),
-  ]
-
-  for (name, has_passed) in checks {
-    Console.print("{if has_passed { "passed" } else { "FAILED" }}: {name}")
-  }
-
-  if checks.all(((_, has_passed)) => has_passed) { 0 } else { 1 }
+  var checks = Verdicts()
+  checks.record("1,100 variables at 1.01 are repaired", is_overshoot_repaired(1100, 6e-11, 10.995))
+  checks.record("1,500 variables at 1.01 are repaired", is_overshoot_repaired(1500, 1e-10, 14.995))
+  checks.record("1,100 covariances are repaired", are_covariances_repaired())
+  checks.record("a rounded estimate of 2,000 variables is repaired", is_estimate_repaired())
+  checks.record(
+    "a table that meets a tiny floor is unchanged",
+    is_moved_only_if_short(1.2e-10, 1.2e-10),
+  )
+  checks.record(
+    "a table that misses a tiny floor is moved",
+    is_moved_only_if_short(-0.5e-10, 0.9e-10),
+  )
+  checks.exit_code()
 }

@@ -2,16 +2,15 @@
 
 import corrgen
 import random
-import ../tests/tables { build, pairs_where, sector_estimate }
+import ../tests/tables { build, pairs_where, rounded_except, sector_estimate }
 
 const book_size = 100
 
 fn main() {
   var rng = random.new(1)
   estimate = sector_estimate(edit rng, 300)
-  var rows = estimate.map(row => row.map(entry => entry.round_to(2)))
   held = pairs_where(book_size, (_, _) => true)
-  for (i, j) in held { (rows[i][j], rows[j][i]) = (estimate[i][j], estimate[i][j]) }
+  var rows = rounded_except(estimate, held)
 
   // The estimate itself keeps these entries, so a refusal mustn't deny that there's an answer.
   _ = corrgen.repair(rows, held) catch problem {

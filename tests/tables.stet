@@ -37,6 +37,13 @@ pub fn sector_estimate(edit rng: Rng, size: Size) -> Rows {
   corrgen.draw_in_blocks(edit rng, [third, third, size - 2 * third], levels, 59).matrix
 }
 
+// Rounds a table to 2 decimals, except for its held entries.
+pub fn rounded_except(table: [List<F64>], held: [(Int, Int)]) -> Rows {
+  var rows = table.map(row => row.map(entry => entry.round_to(2)))
+  for (i, j) in held { (rows[i][j], rows[j][i]) = (table[i][j], table[i][j]) }
+  rows
+}
+
 // The pairs below the diagonal that `is_held` chooses. It's asked once for each, in order.
 pub fn pairs_where(size: Size, is_held: fn(Int, Int) -> Bool) -> List<(Int, Int)> {
   var held = List<(Int, Int)>()
