@@ -6,7 +6,7 @@
 
 import corrgen { Report }
 import random { Rng }
-import ../tests/tables { Rows, pairs_where, rounded_except, sector_estimate }
+import ../tests/tables { Rows, pairs_where, rounded_except, sector_estimate, symmetric }
 import ./verdicts { Verdicts }
 
 // `has_room` says that the request is known to be possible with a floor 0.001 higher.
@@ -29,6 +29,16 @@ fn try_holding(
     "holding {name} is {outcome} in {time.ms()} ms",
     time < 60s and (is_repaired or not has_room),
   )
+}
+
+// The held rows are singular, so scaling them by 0.999 leaves just the promised room.
+fn is_promised_room_enough() -> Bool {
+  var rng = random.new(1)
+  estimate = sector_estimate(edit rng, 300)
+  scaled = symmetric(300, (i, j) => if j < 100 { 0.999 * estimate[i][j] } else { estimate[i][j] })
+  held = pairs_where(300, (_, j) => j < 100)
+  report = try_repair(rounded_except(scaled, held), held) else return false
+  report.distance.is_near(0.5302556, 1e-6)
 }
 
 // Returns none if it's refused.
@@ -69,5 +79,9 @@ fn main() -> u8 {
     )
   }
 
+  checks.record(
+    "100 whole rows with just the promised room are repaired",
+    is_promised_room_enough(),
+  )
   checks.exit_code()
 }

@@ -101,13 +101,17 @@ pub fn simulate_covariances(edit rng: Rng, factor: [List<F64>], count: Size) -> 
   build(factor.size, (i, j) => observations.sum(x => x[i] * x[j]) / F64(count))
 }
 
+pub fn expect_near(found: [List<F64>], expected: [List<F64>], tolerance: F64 = 1e-7) {
+  for i, row in expected {
+    for j, entry in row { expect found[i][j].is_near(entry, tolerance) }
+  }
+}
+
 // Expects a valid matrix of three variables, with these entries at (1, 0), (2, 0) and (2, 1), to
 // within 1e-6.
 pub fn expect_entries_near(found: Correlation, expected: [F64]) {
   expect_valid(found)
-  for i, row in three(expected) {
-    for j, entry in row { expect found.matrix[i][j].is_near(entry, 1e-6) }
-  }
+  expect_near(found.matrix, three(expected), 1e-6)
 }
 
 pub fn distance(first: [List<F64>], second: [List<F64>]) -> F64 {

@@ -97,6 +97,21 @@ test "very different units don't make a covariance matrix singular" {
   expect summary.log_determinant.is_near((0.64).ln(), 1e-13)
 }
 
+test "a covariance matrix's summary keeps a smallest eigenvalue that its list loses" {
+  given = Covariance.from_deviations(Correlation.of(equicorrelated(2, 0.6)), [1e6, 0.01])
+  [largest, smallest] = given.eigenvalues() else panic("there are two variables")
+  expect largest.is_near(1e12, 1e-3) and smallest == 0.0
+  summary = given.conditioning()
+  expect summary.rank == 2 and summary.smallest_eigenvalue.is_near(6.4e-5, 1e-11)
+}
+
+test "an eigenvalue that overflows is infinite, but its condition number isn't" {
+  pair = Correlation.of(equicorrelated(2, 0.6))
+  summary = Covariance.from_deviations(pair, [1.3e154, 1.3e154]).conditioning()
+  expect summary.largest_eigenvalue == F64.infinity()
+  expect summary.condition_number.is_near(4.0, 1e-6)
+}
+
 test "units that span the whole range of a float still give the smallest eigenvalue" {
   pair = Correlation.of([[1.0, 0.6], [0.6, 1.0]])
   summary = Covariance.from_deviations(pair, each([1e-150, 1e150], [1e150, 1e-150])).conditioning()

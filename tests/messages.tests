@@ -52,6 +52,18 @@ test "every call's message gives the range that it really accepts" {
   }
 }
 
+test "a draw with two faults is refused for the first" {
+  var rng = random.new(1)
+  expect corrgen.draw_lkj(edit rng, 0, -1.0) fails :bad_size(0)
+  expect corrgen.draw_in_blocks(edit rng, [3, 3], [[0.2, 0.5], [0.5, 0.2]], 0) fails problem
+    and problem is :not_positive_semidefinite(smallest)
+    and smallest.is_near(-0.1, 1e-6)
+
+  nan = F64.nan()
+  expect corrgen.draw_with_eigenvalues(edit rng, [-1.0, nan]) fails :negative_eigenvalue(0)
+  expect corrgen.draw_with_eigenvalues(edit rng, [nan, -1.0]) fails :eigenvalue_not_finite(0)
+}
+
 fn allows_for_an_answer(problem: Problem) -> Bool {
   problem is :cannot_hold and "{problem}".contains("or too little to find an answer")
 }

@@ -3,7 +3,7 @@
 import corrgen { Correlation }
 import math
 import random
-import ./checks { SmallSize, expect_valid, plain_eigenvalues, random_request }
+import ./checks { SmallSize, expect_near, expect_valid, plain_eigenvalues, random_request }
 import ./tables { Rows, build, equicorrelated, pairs_where, symmetric }
 
 // Repairs a table, and expects all of rules 7 to 9 of NOTES.md except that it's the nearest.
@@ -16,12 +16,6 @@ fn checked_repair(rows: Rows, held: [(Int, Int)], floor: F64) -> Rows {
   checks.expect_true_report(report, rows, repaired.matrix)
   expect corrgen.repair(repaired.matrix, held, floor).0 == repaired
   repaired.matrix
-}
-
-fn expect_near(found: Rows, expected: Rows) {
-  for i, row in expected {
-    for j, entry in row { expect found[i][j].is_near(entry, 1e-7) }
-  }
 }
 
 // Raises each eigenvalue to the floor, by way of |A| = the sign of A times A. Newton and Schulz's

@@ -1,9 +1,16 @@
 import corrgen { Correlation, Report }
 import random
 import ./checks { expect_entries_near, expect_valid }
-import ./tables { equicorrelated, symmetric, three }
+import ./tables { Rows, equicorrelated, symmetric, three }
 
-fn table_a() -> List<List<F64>> { three([0.9, 0.7, -0.4]) }
+fn table_a() -> Rows { three([0.9, 0.7, -0.4]) }
+
+const ring_pairs: List<(Int, Int)> = [(1, 0), (2, 1), (3, 2), (3, 0)]
+
+// Four variables in a chain of 0.9, with `closing` between its ends and `across` elsewhere.
+fn ring(closing: F64, across: F64) -> Rows {
+  symmetric(4, (i, j) => [0.9, across, closing][i - j - 1])
+}
 
 fn expect_move(report: Report, row: Int, column: Int, old_value: F64, new_value: F64) {
   expect report.largest_move is some(move)
@@ -88,14 +95,23 @@ test "a table is moved just when it's more than 1e-10 short of the floor" {
 test "held entries that can't be kept are refused" {
   expect corrgen.repair(table_a(), [(1, 0)], each(0.2, 0.999999, 1.0)) fails :cannot_hold
   expect corrgen.repair(equicorrelated(2, 1.2), [(1, 0)]) fails :cannot_hold
-  ring: List<List<F64>> = [
-    [1.0, 0.9, 0.0, -0.9],
-    [0.9, 1.0, 0.9, 0.0],
-    [0.0, 0.9, 1.0, 0.9],
-    [-0.9, 0.0, 0.9, 1.0],
-  ]
+  expect corrgen.repair(ring(-0.9, 0.0), ring_pairs) fails :cannot_hold
+}
 
-  expect corrgen.repair(ring, [(1, 0), (2, 1), (3, 2), (3, 0)]) fails :cannot_hold
+test "a held ring that can be closed settles the pairs across it" {
+  (repaired, report) = corrgen.repair(ring(0.5, 0.0), ring_pairs)
+  checks.expect_near(repaired.matrix, ring(0.5, 0.9 - (0.05).sqrt()), 1e-6)
+  expect report.distance.is_near(1.3527864, 1e-6)
+  expect repaired.conditioning().rank == 3
+}
+
+test "a table that's held whole comes back if it meets the floor, and is otherwise refused" {
+  // Its smallest eigenvalue is 0.1090049.
+  rows = three([0.8, -0.3, 0.1])
+  held = [(1, 0), (2, 0), (2, 1)]
+  (repaired, report) = corrgen.repair(rows, held, 0.1)
+  expect repaired.matrix == rows and report.largest_move is none
+  expect corrgen.repair(rows, held, 0.11) fails :cannot_hold
 }
 
 test "a table of the wrong form is refused first, as a reference is" {
@@ -131,7 +147,7 @@ test "the first bad pair is named as it was given" {
 }
 
 test "rounding is removed as from a reference, and isn't a move" {
-  rows: List<List<F64>> = [
+  rows: Rows = [
     [0.9999999999999998, 1.0000000000000002, 0.30000000000000004],
     [1.0000000000000002, 1.0, 0.3],
     [0.3, 0.3, 1.0],
@@ -159,11 +175,11 @@ test "an estimate from short data that was rounded is repaired to within its rou
 
 test "a stress between two sectors is held, repaired and drawn around" {
   set_time_limit(120s)
-  given: List<List<F64>> = [[0.5, 0.8, 0.3], [0.8, 0.5, 0.1], [0.3, 0.1, 0.5]]
+  given: Rows = [[0.5, 0.8, 0.3], [0.8, 0.5, 0.1], [0.3, 0.1, 0.5]]
   rows = symmetric(300, (i, j) => given[i / 100][j / 100])
   (repaired, report) =
     corrgen.repair(rows, List.filled_by(10_000, k => (k / 100, 100 + k % 100)), 0.01)
-  levels: List<List<F64>> = [
+  levels: Rows = [
     [0.8161322, 0.8, 0.2429972],
     [0.8, 0.7959599, 0.1551541],
     [0.2429972, 0.1551541, 0.5102783],

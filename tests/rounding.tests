@@ -69,6 +69,15 @@ test "a repaired matrix is rounded and drawn around" {
   expect corrgen.draw_near(edit rng, rounded, 60).conditioning().rank == 3
 }
 
+test "rounding moves a held entry like any other, and doesn't keep a repair's floor" {
+  repaired = corrgen.repair(three([0.875, 0.7, -0.4]), [(1, 0)], 0.05).0
+  checks.expect_entries_near(repaired, [0.875, 0.3255215, -0.0477466])
+  (rounded, report) = corrgen.round(repaired, 2)
+  expect_exact_entries(rounded, [0.88, 0.33, -0.05])
+  expect report.largest_move == Move { row: 1, column: 0, old_value: 0.875, new_value: 0.88 }
+  expect rounded.conditioning().smallest_eigenvalue.is_near(0.0428480, 1e-6)
+}
+
 test "a large block pattern is rounded, and the first of its largest moves is named" {
   set_time_limit(120s)
   pattern = corrgen.block_pattern([300, 200], [[0.6666, 0.2049], [0.2049, 0.4444]])
