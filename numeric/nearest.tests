@@ -27,15 +27,17 @@ test "two held entries leave the third a known range" {
   expect found[2][1].is_near(edge, 1e-9)
 }
 
+fn Search.is_ruled_out(self) -> Bool { @target.is_ruled_out_by(@amounts(0.0), 0.0) }
+
 test "held entries that leave no room are ruled out in a few steps" {
   table = three([0.9, 0.9, each(-0.9, 0.6, 0.6199)])
   var search = Search(table, [(1, 0), (2, 0), (2, 1)], 1.0)
   for _ in 0..30 {
-    if search.is_impossible(1.0) { break }
-    _ = search.step()
+    if search.is_ruled_out() { break }
+    _ = search.step(0.0)
   }
 
-  expect search.is_impossible(1.0)
+  expect search.is_ruled_out()
 }
 
 // The amounts are then a multiple of the identity, for which the limit is met exactly.
@@ -46,7 +48,7 @@ test "rounding doesn't rule out held zeros" {
 
 // Holds about half of a singular matrix's pairs, scaled to leave it this much room, and moves the
 // others by chance.
-fn half_held_request(edit rng: Rng, size: Size, room: F64) -> (Rows, List<Cell>) {
+fn half_held_request(edit rng: Rng, size: Size, room: F64) -> (Rows, List<(Int, Int)>) {
   rank = rng.between(1, size)
   axes = List.filled_by(size, _ => {
     row = List.filled_by(rank, _ => rng.normal())
@@ -54,7 +56,7 @@ fn half_held_request(edit rng: Rng, size: Size, room: F64) -> (Rows, List<Cell>)
   })
 
   spread = [1e-6, 0.003, 0.1, 2.0][rng.below(4)]
-  var held = List<Cell>()
+  var held = List<(Int, Int)>()
   table = symmetric(size, (i, j) => {
     entry = (1.0 - room) * math.dot(axes[i], axes[j])
     if not rng.chance(0.5) { return entry + spread * (rng.float() - 0.5) }
@@ -85,14 +87,4 @@ test "only a costly search gives up on less room than was promised" {
   is_patient = each(true, false)
   if not is_patient { search.patience = 0.0 }
   expect search.has_room() == is_patient
-}
-
-test "a group is impossible just when all of it is held, and it's short of the floor" {
-  // The three together have an eigenvalue of 0.2, and each pair one of 0.6.
-  table = equicorrelated(3, -0.4)
-  whole = Search(table, [(1, 0), (2, 0), (1, 2)], 1.0)
-  expect whole.has_impossible_group(0.799) and not whole.has_impossible_group(0.801)
-  chain = Search(table, [(1, 0), (2, 1)], 1.0)
-  expect chain.has_impossible_group(0.399) and not chain.has_impossible_group(0.401)
-  expect Search(table, [], 1.0).has_impossible_group(-0.001)
 }
