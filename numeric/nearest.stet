@@ -28,6 +28,14 @@ const max_steps = 500
 // Sharpening sooner can cost hundreds of steps.
 const small_gain = 0.03
 
+// Each step leaves at least this share of its misses to later ones. Removing more would take longer
+// than it saves.
+const careful_share = 1e-4
+const rough_share = 0.01
+
+// Whether the held entries leave room for an answer that the search can find.
+type Room = enough | too_little
+
 type Search {
   target: Target,
   // The table with the amounts added, whole and taken apart.
@@ -50,7 +58,7 @@ pub fn find(table: [List<F64>], held: [(Int, Int)], floor: F64) -> Rows? {
   if spare <= 1e-9 { return matrix.zeros(table.size) }
 
   var search = Search(table, held, spare)
-  if not held.is_empty() and not search.has_room() { return none }
+  if not held.is_empty() and search.seek_room() is :too_little { return none }
   if not search.converge() { return none }
   search.split.whole(search.smoothing)
 }
@@ -59,7 +67,13 @@ fn Search.new(table: [List<F64>], held: [(Int, Int)], spare: F64) -> Search {
   goal = Target(table, held, spare)
   shifted = matrix.build(table.size, (i, j) => goal.wanted(i, j, 0.0))
   split = Split(shifted)
-  smoothing = first_smoothing(table.size, spare, -split.smallest(), not held.is_empty())
+  shortfall = max(-split.smallest(), 0.0)
+  smoothing = if held.is_empty() {
+    unheld_smoothing(goal, shortfall)
+  } else {
+    held_smoothing(goal, shortfall)
+  }
+
   Search {
     shifted,
     split,
@@ -73,49 +87,68 @@ fn Search.new(table: [List<F64>], held: [(Int, Int)], spare: F64) -> Search {
 }
 
 // Newton's method is quick if the smoothing is about the squared distance to go, for each variable.
-// With nothing held, the table must at worst move this share of the way to the identity. Held
-// entries may force it much further, but to allow for that would make every step far harder for a
-// table that nearly fits them. So `has_room` raises the smoothing as the distance shows itself.
-fn first_smoothing(size: Int, spare: F64, shortfall: F64, is_holding: Bool) -> F64 {
-  needed = max(shortfall, 0.0) + if is_holding { least_room } else { 1e-12 }
-  if is_holding {
-    return min(0.01 * needed * needed, most_smoothing(size, spare))
-  }
-
-  share = needed / (needed + spare)
-  most_smoothing(size, spare) * share * share
+// With nothing held, a table whose smallest eigenvalue is `shortfall` below the floor must at worst
+// move this share of the way to the identity.
+fn unheld_smoothing(goal: Target, shortfall: F64) -> F64 {
+  needed = shortfall + 1e-12
+  share = needed / (needed + goal.spare)
+  most_smoothing(goal) * share * share
 }
 
-fn most_smoothing(size: Int, spare: F64) -> F64 { 0.1 * F64(size) * spare }
+// Held entries may force a table much further, but to allow for that would make every step far
+// harder for one that nearly fits them. So this starts low, and leaves the rest to
+// `raise_smoothing`.
+fn held_smoothing(goal: Target, shortfall: F64) -> F64 {
+  needed = shortfall + least_room
+  min(0.01 * needed * needed, most_smoothing(goal))
+}
 
-// Aims at a higher floor, until a matrix comes close enough to show that there's room, or the
-// amounts show that there's too little.
-//
-// Either can take almost any work if the room is close to the aim. So a costly search aims at half
-// of the promised room, and settles for ruling out all of it. Whatever the room is, one of the two
-// then has a wide margin.
-fn Search.has_room(edit self) -> Bool {
-  if @target.spare <= least_room { return false }
-  var aim = least_room, enough = least_room, max_work = F64.infinity()
-  for _ in 0..max_steps {
-    if @total_miss(aim) < aim / 3.0 { return true }
-    if @target.is_ruled_out_by(@amounts(aim), enough) { return false }
-    if @is_costly() {
-      if enough < promised_room and @target.has_impossible_group(promised_room) { return false }
-      (aim, enough) = (promised_room / 2.0, promised_room)
+fn most_smoothing(goal: Target) -> F64 { 0.1 * F64(goal.size()) * goal.spare }
 
-      // With no room, the amounts grow without limit, and then a sharp corner makes each step far
-      // harder than the last. Part of such a step is often enough to rule the request out.
-      @smoothing = max(@smoothing, 0.01 * @target.spare)
-      @last_smoothing = @smoothing
-      max_work = @solver.work / 2.0
-    }
+// A step's gain shows how far there is to go.
+fn Search.raise_smoothing(edit self, gain: F64) {
+  needed = 0.1 * gain / F64(@target.size())
+  @smoothing = max(@smoothing, min(needed, most_smoothing(@target)))
+}
 
-    needed = 0.1 * @step(aim, max_work) / F64(@target.size())
-    @smoothing = max(@smoothing, min(needed, most_smoothing(@target.size(), @target.spare)))
+// Steps toward a slightly higher floor, until it's clear whether there's room.
+fn Search.seek_room(edit self) -> Room {
+  if @target.spare <= least_room { return :too_little }
+  for steps_left in reverse 0..max_steps {
+    if @judge_room(least_room, least_room) is some(room) { return room }
+    if @is_costly() { return @seek_promised_room(steps_left) }
+    gain = @step(least_room, careful_share)
+    @raise_smoothing(gain)
   }
 
-  false
+  :too_little
+}
+
+// Takes over once a search is costly. Deciding can take almost any work if the room is close to the
+// aim. So this aims at half of the promised room, and settles for ruling out all of it. Whatever
+// the room is, one of the two then has a wide margin.
+fn Search.seek_promised_room(edit self, steps_left: Int) -> Room {
+  if @target.has_impossible_group(promised_room) { return :too_little }
+  aim = promised_room / 2.0
+  for _ in 0..steps_left {
+    // With no room, the amounts grow without limit, and then a sharp corner makes each step far
+    // harder than the last. Part of such a step is often enough to rule the request out.
+    @smoothing = max(@smoothing, 0.01 * @target.spare)
+    @last_smoothing = @smoothing
+    gain = @step(aim, rough_share, @solver.work / 2.0)
+    @raise_smoothing(gain)
+    if @judge_room(aim, promised_room) is some(room) { return room }
+  }
+
+  :too_little
+}
+
+// There's enough room once a matrix comes close to having `aim`, and too little once the amounts
+// rule out `required`. Until then, this is none.
+fn Search.judge_room(self, aim: F64, required: F64) -> Room? {
+  if @total_miss(aim) < aim / 3.0 { return :enough }
+  if @target.is_ruled_out_by(@amounts(aim), required) { return :too_little }
+  none
 }
 
 fn Search.is_costly(self) -> Bool { @solver.work >= @patience }
@@ -123,8 +156,11 @@ fn Search.is_costly(self) -> Bool { @solver.work >= @patience }
 // Sharpens the corner until it no longer matters, and then steps for as long as that helps.
 fn Search.converge(edit self) -> Bool {
   for _ in 0..max_steps {
+    // The last of a step's misses take the most work, so a costly search leaves more of them to its
+    // later steps, until the corner is sharp.
+    least_share = if @is_costly() and not @is_sharp() { rough_share } else { careful_share }
     miss_before = @total_miss(0.0)
-    gain = @step(0.0)
+    gain = @step(0.0, least_share)
     miss = @total_miss(0.0)
 
     // Misses that are lost in the rounding of the positive part can't be removed, whatever they'd
@@ -153,9 +189,9 @@ fn Search.least_smoothing(self) -> F64 {
 
 // Takes a step of Newton's method. Returns the gain that it predicted, which also limits the square
 // of how far the positive part still had to move, unless `max_work` cut the step short.
-fn Search.step(edit self, room: F64, max_work: F64 = F64.infinity()) -> F64 {
+fn Search.step(edit self, room: F64, least_share: F64, max_work: F64 = F64.infinity()) -> F64 {
   misses = @misses(room)
-  direction = @direction(misses, room, max_work)
+  direction = @direction(misses, room, least_share, max_work)
   gain = -math.dot(misses, direction)
   @last_smoothing = @smoothing
   @advance(direction, gain, room)
@@ -163,13 +199,17 @@ fn Search.step(edit self, room: F64, max_work: F64 = F64.infinity()) -> F64 {
 }
 
 // The amounts that would remove the misses if the positive part were linear.
-fn Search.direction(edit self, misses: [F64], room: F64, max_work: F64) -> List<F64> {
+fn Search.direction(
+  edit self,
+  misses: [F64],
+  room: F64,
+  least_share: F64,
+  max_work: F64,
+) -> List<F64> {
   // The directions in which the positive part hardly responds matter most, and their misses are
-  // about as small as its least eigenvalue. They also take the most work, so a costly search leaves
-  // more of them to its later steps, until the corner is sharp.
+  // about as small as its least eigenvalue.
   total = matrix.length(misses)
   needed = 1000.0 * @smoothing / @split.magnitude()
-  least_share = if @is_costly() and not @is_sharp() { 0.01 } else { 1e-4 }
   tolerance = max(
     needed.clamp(least_share * total, 0.1 * total),
     eigen.noise_floor(@target.size(), max(@split.largest(), @target.diagonal(room))) / 8.0,

@@ -34,7 +34,7 @@ test "held entries that leave no room are ruled out in a few steps" {
   var search = Search(table, [(1, 0), (2, 0), (2, 1)], 1.0)
   for _ in 0..30 {
     if search.is_ruled_out() { break }
-    _ = search.step(0.0)
+    _ = search.step(0.0, careful_share)
   }
 
   expect search.is_ruled_out()
@@ -73,7 +73,7 @@ test "a costly search finds the same answer, if it has the promised room" (seed:
   (table, held) = half_held_request(edit rng, rng.between(2, 10), 0.001)
   var search = Search(table, held, 1.0)
   search.patience = F64(rng.below(20_000))
-  expect search.has_room() and search.converge()
+  expect search.seek_room() is :enough and search.converge()
   expected = find(table, held, 0.0) else panic("there's room")
   for i, row in search.split.whole(search.smoothing) {
     for j, entry in row { expect entry.is_near(expected[i][j], 1e-7) }
@@ -86,5 +86,5 @@ test "only a costly search gives up on less room than was promised" {
   var search = Search(table, [(1, 0), (2, 1), (3, 2), (3, 0)], 1.0)
   is_patient = each(true, false)
   if not is_patient { search.patience = 0.0 }
-  expect search.has_room() == is_patient
+  expect (search.seek_room() is :enough) == is_patient
 }
