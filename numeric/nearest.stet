@@ -6,6 +6,9 @@
 // 2006). Those amounts minimize a convex function, whose gradient is how far the positive part
 // misses the fixed cells. Newton's method finds them. It can stall at the positive part's corner,
 // so that's smoothed at first, and sharpened each time that the search has caught up.
+//
+// Many of the numbers here are rules of thumb. Changing one changes the work that a search counts,
+// and so which requests with less than the promised room are refused.
 
 import math
 import ./eigen
@@ -21,20 +24,47 @@ const least_room = 1e-5
 // A request may be refused if it has less room than 0.001. This stays clear of that, for rounding.
 const promised_room = 0.00099
 
+// No correlation can be larger than what the floor leaves of the diagonal. If that's below this,
+// zeros are near enough.
+const negligible_spare = 1e-9
+
 // Most searches take 20 to 40 steps, and the hardest that were tried about 150.
 const max_steps = 500
+
+// Newton's method is quick if the smoothing is about this share of the squared distance to go, for
+// each variable.
+const smoothing_share = 0.1
+
+// Each sharpening divides the smoothing by this, which is little enough to catch up in a few steps.
+const sharpening = 10.0
 
 // The search has caught up when a step gains less than this much smoothing for each variable.
 // Sharpening sooner can cost hundreds of steps.
 const small_gain = 0.03
 
-// Each step leaves at least this share of its misses to later ones. Removing more would take longer
-// than it saves.
+// The least share of its misses that a careful or a rough step leaves to later ones, and the most
+// that either does. The last of them take the most work to remove.
 const careful_share = 1e-4
 const rough_share = 0.01
+const loosest_share = 0.1
+
+// A stride is good if the slope at its end is between these shares of the step's gain. Below them
+// it stopped far too soon, and above them it overshot.
+const least_slope = -0.5
+const most_slope = 0.3
+
+// Each new stride is at least this share of the way from both the last short one and the last long
+// one, so that the range between them always shrinks.
+const stride_margin = 0.1
+
+// If this many strides aren't good, the slopes are only noise, and the last stride stands.
+const max_strides = 30
 
 // Whether the held entries leave room for an answer that the search can find.
 type Room = enough | too_little
+
+// A share of a step that was tried, and the function's slope there.
+type Probe { stride: F64, slope: F64 }
 
 type Search {
   target: Target,
@@ -53,9 +83,8 @@ type Search {
 // are only close, so the caller puts those back and checks the floor. Returns none if they leave no
 // room for the floor, or too little to find the answer.
 pub fn find(table: [List<F64>], held: [(Int, Int)], floor: F64) -> Rows? {
-  // No correlation can be larger than this, so zeros are then near enough.
   spare = 1.0 - floor
-  if spare <= 1e-9 { return matrix.zeros(table.size) }
+  if spare <= negligible_spare { return matrix.zeros(table.size) }
 
   var search = Search(table, held, spare)
   if not held.is_empty() and search.seek_room() is :too_little { return none }
@@ -65,7 +94,7 @@ pub fn find(table: [List<F64>], held: [(Int, Int)], floor: F64) -> Rows? {
 
 fn Search.new(table: [List<F64>], held: [(Int, Int)], spare: F64) -> Search {
   goal = Target(table, held, spare)
-  shifted = matrix.build(table.size, (i, j) => goal.wanted(i, j, 0.0))
+  shifted = matrix.build(table.size, (i, j) => goal.wanted(i, j, room: 0.0))
   split = Split(shifted)
   shortfall = max(-split.smallest(), 0.0)
   smoothing = if held.is_empty() {
@@ -80,17 +109,18 @@ fn Search.new(table: [List<F64>], held: [(Int, Int)], spare: F64) -> Search {
     smoothing,
     last_smoothing: smoothing,
     solver: StepSolver(table.size, goal.cells),
-    // That's about 4 s for up to 300 variables, and grows as the cost of a step does.
-    patience: 2000.0 * F64(max(table.size, 300)).powi(3),
+    patience: patience_for(table.size),
     target: goal,
   }
 }
 
-// Newton's method is quick if the smoothing is about the squared distance to go, for each variable.
+// This is about 4 s of work for up to 300 variables, and then grows as the cost of a step does.
+fn patience_for(size: Int) -> F64 { 2000.0 * F64(max(size, 300)).powi(3) }
+
 // With nothing held, a table whose smallest eigenvalue is `shortfall` below the floor must at worst
-// move this share of the way to the identity.
+// move `share` of the way to the identity.
 fn unheld_smoothing(goal: Target, shortfall: F64) -> F64 {
-  needed = shortfall + 1e-12
+  needed = shortfall + 1e-12  // A step divides by the smoothing, so it mustn't be 0.
   share = needed / (needed + goal.spare)
   most_smoothing(goal) * share * share
 }
@@ -100,14 +130,16 @@ fn unheld_smoothing(goal: Target, shortfall: F64) -> F64 {
 // `raise_smoothing`.
 fn held_smoothing(goal: Target, shortfall: F64) -> F64 {
   needed = shortfall + least_room
-  min(0.01 * needed * needed, most_smoothing(goal))
+  starting_share = 0.01  // The smoothing then moves an eigenvalue by at most a tenth of `needed`.
+  min(starting_share * needed * needed, most_smoothing(goal))
 }
 
-fn most_smoothing(goal: Target) -> F64 { 0.1 * F64(goal.size()) * goal.spare }
+// This suits a table in which every entry has far to go.
+fn most_smoothing(goal: Target) -> F64 { smoothing_share * F64(goal.size()) * goal.spare }
 
 // A step's gain shows how far there is to go.
 fn Search.raise_smoothing(edit self, gain: F64) {
-  needed = 0.1 * gain / F64(@target.size())
+  needed = smoothing_share * gain / F64(@target.size())
   @smoothing = max(@smoothing, min(needed, most_smoothing(@target)))
 }
 
@@ -115,7 +147,7 @@ fn Search.raise_smoothing(edit self, gain: F64) {
 fn Search.seek_room(edit self) -> Room {
   if @target.spare <= least_room { return :too_little }
   for steps_left in reverse 0..max_steps {
-    if @judge_room(least_room, least_room) is some(room) { return room }
+    if @judge_room(aim: least_room, required: least_room) is some(room) { return room }
     if @is_costly() { return @seek_promised_room(steps_left) }
     gain = @step(least_room, careful_share)
     @raise_smoothing(gain)
@@ -130,12 +162,17 @@ fn Search.seek_room(edit self) -> Room {
 fn Search.seek_promised_room(edit self, steps_left: Int) -> Room {
   if @target.has_impossible_group(promised_room) { return :too_little }
   aim = promised_room / 2.0
+
+  // With no room, the amounts grow without limit, and then a sharp corner makes each step far
+  // harder than the last. So the corner is kept blunt.
+  blunt_smoothing = 0.01 * @target.spare
   for _ in 0..steps_left {
-    // With no room, the amounts grow without limit, and then a sharp corner makes each step far
-    // harder than the last. Part of such a step is often enough to rule the request out.
-    @smoothing = max(@smoothing, 0.01 * @target.spare)
+    @smoothing = max(@smoothing, blunt_smoothing)
     @last_smoothing = @smoothing
-    gain = @step(aim, rough_share, @solver.work / 2.0)
+
+    // Part of a hard step is often enough to rule the request out, so none may cost more than half
+    // of all the work so far.
+    gain = @step(aim, rough_share, max_work: @solver.work / 2.0)
     @raise_smoothing(gain)
     if @judge_room(aim, promised_room) is some(room) { return room }
   }
@@ -146,22 +183,25 @@ fn Search.seek_promised_room(edit self, steps_left: Int) -> Room {
 // There's enough room once a matrix comes close to having `aim`, and too little once the amounts
 // rule out `required`. Until then, this is none.
 fn Search.judge_room(self, aim: F64, required: F64) -> Room? {
-  if @total_miss(aim) < aim / 3.0 { return :enough }
+  // Mending the misses, on both sides of the diagonal, moves an eigenvalue by at most √2 times
+  // their total. So with these, over half of the aim is left.
+  harmless_miss = aim / 3.0
+  if @total_miss(aim) < harmless_miss { return :enough }
   if @target.is_ruled_out_by(@amounts(aim), required) { return :too_little }
   none
 }
 
 fn Search.is_costly(self) -> Bool { @solver.work >= @patience }
 
-// Sharpens the corner until it no longer matters, and then steps for as long as that helps.
+// Sharpens the corner until it no longer matters, and then steps for as long as each step halves
+// the misses. A costly search takes rough steps until the corner is sharp. Returns false if it runs
+// out of steps.
 fn Search.converge(edit self) -> Bool {
   for _ in 0..max_steps {
-    // The last of a step's misses take the most work, so a costly search leaves more of them to its
-    // later steps, until the corner is sharp.
     least_share = if @is_costly() and not @is_sharp() { rough_share } else { careful_share }
-    miss_before = @total_miss(0.0)
-    gain = @step(0.0, least_share)
-    miss = @total_miss(0.0)
+    miss_before = @total_miss(room: 0.0)
+    gain = @step(room: 0.0, least_share: least_share)
+    miss = @total_miss(room: 0.0)
 
     // Misses that are lost in the rounding of the positive part can't be removed, whatever they'd
     // gain.
@@ -169,7 +209,7 @@ fn Search.converge(edit self) -> Bool {
       or miss < eigen.noise_floor(@target.size(), @split.largest())
     if not has_caught_up { continue }
     if not @is_sharp() {
-      @smoothing = max(@smoothing / 10.0, @least_smoothing())
+      @smoothing = max(@smoothing / sharpening, @least_smoothing())
     } else if not (miss < miss_before / 2.0) {
       return true
     }
@@ -178,13 +218,20 @@ fn Search.converge(edit self) -> Bool {
   false
 }
 
+// The least smoothing moves a little with each step, so being within twice it is enough.
 fn Search.is_sharp(self) -> Bool { @smoothing <= 2.0 * @least_smoothing() }
 
-// Smoothing moves an eigenvalue by at most its own square root. That's taken down to 1e-8, or less
-// for a small repair, but not to where a step's gain would be lost in rounding.
+// Smoothing moves an eigenvalue by at most its own square root, so this is the square of a move.
 fn Search.least_smoothing(self) -> F64 {
+  // This is 1e-8, or less for a small repair.
   harmless = 1e-9 * (-@split.smallest()).clamp(0.0, 10.0)
-  min(harmless + 64.0 * F64.epsilon() * @split.magnitude(), 1e-7).powi(2)
+
+  // With a smaller move than this, a step's gain would be lost in rounding.
+  measurable = 64.0 * F64.epsilon() * @split.magnitude()
+
+  // This is a tenth of the error that an answer is allowed.
+  largest_move = 1e-7
+  min(harmless + measurable, largest_move).powi(2)
 }
 
 // Takes a step of Newton's method. Returns the gain that it predicted, which also limits the square
@@ -206,40 +253,55 @@ fn Search.direction(
   least_share: F64,
   max_work: F64,
 ) -> List<F64> {
-  // The directions in which the positive part hardly responds matter most, and their misses are
-  // about as small as its least eigenvalue.
-  total = matrix.length(misses)
-  needed = 1000.0 * @smoothing / @split.magnitude()
-  tolerance = max(
-    needed.clamp(least_share * total, 0.1 * total),
-    eigen.noise_floor(@target.size(), max(@split.largest(), @target.diagonal(room))) / 8.0,
-  )
+  tolerance = @tolerance(matrix.length(misses), room, least_share)
 
-  // In those directions, rounding alone would cause long steps unless they were damped.
-  damping =
-    10.0 * (F64.epsilon() * max(@split.largest(), @target.diagonal(room))).powi(2) / @smoothing
+  // Where the positive part hardly responds, rounding alone would cause long steps. So this is
+  // added to every response. It grows with that rounding, and has a margin of ten.
+  damping = 10.0 * (F64.epsilon() * @scale(room)).powi(2) / @smoothing
   derivative = @split.derivative(@target.cells, @last_smoothing)
   @solver.solve(derivative, damping, misses.map(miss => -miss), tolerance, max_work)
 }
+
+// How much of this total miss a step may leave.
+fn Search.tolerance(self, total: F64, room: F64, least_share: F64) -> F64 {
+  // The directions in which the positive part hardly responds matter most. Their misses are about
+  // as small as its least eigenvalue, which is the smoothing divided by the magnitude. Coming
+  // within this many times that is close enough.
+  leeway = 1000.0
+  needed = leeway * @smoothing / @split.magnitude()
+
+  // The noise floor has a margin of 8, and without it, it's about the rounding that's really there.
+  unavoidable = eigen.noise_floor(@target.size(), @scale(room)) / 8.0
+  max(needed.clamp(least_share * total, loosest_share * total), unavoidable)
+}
+
+// The size of the positive part, or of what's wanted if that's larger.
+fn Search.scale(self, room: F64) -> F64 { max(@split.largest(), @target.diagonal(room)) }
 
 // Takes the whole step, unless that overshoots, and then looks for where the function levels out.
 // It goes by slopes, since differences in the function's value are soon lost in rounding.
 fn Search.advance(edit self, direction: [F64], gain: F64, room: F64) {
   start = copy @shifted
-  var stride = 1.0, short = (0.0, -gain), long = (1.0, 0.0)
-  for _ in 0..30 {
+  var stride = 1.0
+  var short = Probe { stride: 0.0, slope: -gain }, long = Probe { stride: 1.0, slope: 0.0 }
+  for _ in 0..max_strides {
     @shifted = copy start
     positive_part.add_at(edit @shifted, @target.cells, direction.map(amount => stride * amount))
     @split = Split(@shifted)
     misses = @misses(room)
     slope = math.dot(misses, direction)
-    is_far_enough = stride == 1.0 or slope >= -0.5 * gain
-    if (is_far_enough and slope <= 0.3 * gain) or matrix.length(misses) < @noise() { return }
+    is_far_enough = stride == 1.0 or slope >= least_slope * gain
+    if (is_far_enough and slope <= most_slope * gain) or matrix.length(misses) < @noise() { return }
 
-    // Each end is a stride and the slope there.
-    if slope > 0.0 { long = (stride, slope) } else { short = (stride, slope) }
-    stride = short.0 + (long.0 - short.0) * (short.1 / (short.1 - long.1)).clamp(0.1, 0.9)
+    if slope > 0.0 { long = Probe { stride, slope } } else { short = Probe { stride, slope } }
+    stride = level_stride(short, long)
   }
+}
+
+// Where the slope would be 0, if it rose evenly from one probe to the other.
+fn level_stride(short: Probe, long: Probe) -> F64 {
+  share = short.slope / (short.slope - long.slope)
+  short.stride + (long.stride - short.stride) * share.clamp(stride_margin, 1.0 - stride_margin)
 }
 
 // What has been added to each fixed cell, in the form that `add_at` takes.
