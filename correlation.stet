@@ -61,7 +61,7 @@ pub fn Correlation.of(rows: [List<F64>]) -> Correlation fails Problem {
   reference.check_square_and_finite(rows)
   reference.check_diagonal(rows)
   reference.check_pairs(rows)
-  from_entries_and_factor(rows, reference.factorize(exact_entries(rows)))
+  from_entries_and_factor(rows, reference.factorize(reference.cleaned(rows)))
 }
 
 // Pairs a matrix with the lower triangular factor that was found for it.
@@ -74,7 +74,7 @@ internal fn from_entries_and_factor(rows: [List<F64>], lower: [List<F64>]) -> Co
     }
   }
 
-  entries = exact_entries(rows)
+  entries = reference.cleaned(rows, slack: F64.infinity())
   factor = lower_triangle(lower, rows.size)
   check_factor(entries, matrix.times_transpose(factor))
   Correlation { matrix: entries, factor }
@@ -87,7 +87,7 @@ internal fn from_factor(lower: [List<F64>]) -> Correlation {
 
   factor = lower_triangle(List.filled_by(lower.size, i => unit_row(lower[i], i)), lower.size)
   product = matrix.times_transpose(factor)
-  entries = exact_entries(product)
+  entries = reference.cleaned(product, slack: F64.infinity())
   check_factor(entries, product)
   Correlation { matrix: entries, factor }
 }
@@ -104,16 +104,6 @@ fn unit_row(row: [F64], diagonal: Int) -> List<F64> {
 
 fn lower_triangle(rows: [List<F64>], size: Size) -> Rows {
   matrix.build(size, (i, j) => if j <= i { rows[i][j] } else { 0.0 })
-}
-
-// Removes the rounding errors that would break symmetry, the unit diagonal or the range.
-fn exact_entries(rows: [List<F64>]) -> Rows {
-  matrix.build(rows.size, (i, j) => {
-    if i == j { return 1.0 }
-    entry = rows[max(i, j)][min(i, j)]
-    if entry.is_nan() { panic("a correlation isn't a number") }
-    entry.clamp(-1.0, 1.0)
-  })
 }
 
 // No input should fail this. It's here so that a numerical bug can't return a wrong factor.
@@ -137,7 +127,7 @@ fn is_reproduced(entries: [List<F64>], product: [List<F64>]) -> Bool {
   true
 }
 
-// Whether the first `count` rows have none of the errors that `exact_entries` removes.
+// Whether the first `count` rows have none of the errors that `reference.cleaned` removes.
 internal spec fn is_exact_up_to(rows: [List<F64>], count: Int) -> Bool {
   is_square(rows, rows.size) and count <= rows.size and every i in 0..count {
     rows[i][i] == 1.0

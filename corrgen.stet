@@ -182,7 +182,7 @@ pub fn repair(rows: [List<F64>], held: [(Int, Int)] = [], floor: F64 = 0.0) -> (
     == (is_table and 0.0 <= floor <= 1.0 and not repairs.are_pairs(held, rows.size))
   claim if succeeds { repairs.keeps_correlations(result.0.matrix, rows, held) }
   claim if succeeds {
-    report.is_largest_move(result.1.largest_move, repairs.without_rounding(rows), result.0.matrix)
+    report.is_largest_move(result.1.largest_move, reference.cleaned(rows, 1e-10), result.0.matrix)
   }
 
   repairs.correlations(rows, held, floor)

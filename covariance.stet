@@ -196,7 +196,7 @@ fn assemble(rows: [List<F64>], take correlations: Correlation, deviations: [F64]
   }
 
   Covariance {
-    matrix: matrix.build(rows.size, (i, j) => rows[max(i, j)][min(i, j)]),
+    matrix: matrix.build(rows.size, (i, j) => matrix.lower_entry(rows, i, j)),
     factor: matrix.build(rows.size, (i, j) => {
       if j <= i { deviations[i] * correlations.factor[i][j] } else { 0.0 }
     }),

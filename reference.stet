@@ -59,6 +59,30 @@ internal fn check_pairs(rows: [List<F64>], limit: F64 = 1.0) fails Problem {
   }
 }
 
+// Removes the float errors that would break symmetry, the unit diagonal or the range, and keeps the
+// entries below the diagonal. One that's beyond -1 or 1 by more than `slack` is a real overshoot,
+// and stays.
+internal fn cleaned(rows: [List<F64>], slack: F64 = input_tolerance) -> Rows {
+  claim if is_square(rows, rows.size) {
+    is_square(result, rows.size) and every i in 0..rows.size {
+      every j in 0..i {
+        is_barely_past_one = 1.0 < rows[i][j].abs() <= 1.0 + slack
+        identical(
+          result[i][j],
+          if is_barely_past_one { rows[i][j].clamp(-1.0, 1.0) } else { rows[i][j] },
+        )
+      }
+    }
+  }
+
+  matrix.build(rows.size, (i, j) => {
+    if i == j { return 1.0 }
+    entry = matrix.lower_entry(rows, i, j)
+    if entry.is_nan() { panic("a correlation isn't a number") }
+    if entry.abs() <= 1.0 + slack { entry.clamp(-1.0, 1.0) } else { entry }
+  })
+}
+
 // Returns the triangular factor of a symmetric matrix with a unit diagonal, if it has one.
 internal fn factorize(entries: [List<F64>]) -> Rows fails Problem {
   claim if fails {

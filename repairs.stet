@@ -25,7 +25,7 @@ internal fn correlations(rows: [List<F64>], held: [(Int, Int)], floor: F64) -> (
   reference.check_pairs(rows, widest_correlation)
   check_request(rows.size, held, floor)
 
-  table = without_rounding(rows)
+  table = reference.cleaned(rows)
   repaired = nearest_valid(table, held, floor) else fail :cannot_hold
   summary = report.compare(table, repaired.matrix, conditioning.smallest_eigenvalue(table))
   (repaired, summary)
@@ -36,7 +36,7 @@ internal fn covariances(rows: [List<F64>], held: [(Int, Int)], floor: F64) -> (C
   (deviations, scaled) = covariance.take_apart(rows, widest_correlation)
   check_request(rows.size, held, floor)
 
-  table = without_rounding(scaled)
+  table = reference.cleaned(scaled)
   found = nearest_valid(table, held, floor) else fail :cannot_hold
   repaired = Covariance.of(scaled_back(rows, deviations, table, found.matrix)) catch _ {
     panic("repaired correlations are no longer valid in their units")
@@ -58,7 +58,7 @@ fn scaled_back(
   matrix.build(rows.size, (i, j) => {
     scale = deviations[i] * deviations[j]
     is_kept = scale == 0.0 or after[i][j] == before[i][j]
-    if is_kept { rows[max(i, j)][min(i, j)] } else { scale * after[i][j] }
+    if is_kept { matrix.lower_entry(rows, i, j) } else { scale * after[i][j] }
   })
 }
 
@@ -71,27 +71,6 @@ fn check_request(size: Int, held: [(Int, Int)], floor: F64) fails Problem {
   for (i, j) in held {
     if not (0 <= i < size and 0 <= j < size and i != j) { fail :bad_pair(i, j) }
   }
-}
-
-// Removes the errors that `Correlation.of` would, but keeps a real overshoot.
-internal fn without_rounding(rows: [List<F64>]) -> Rows {
-  claim if is_square(rows, rows.size) {
-    is_square(result, rows.size) and every i in 0..rows.size {
-      every j in 0..i {
-        is_rounded_past_one = 1.0 < rows[i][j].abs() <= 1.0 + 1e-10
-        identical(
-          result[i][j],
-          if is_rounded_past_one { rows[i][j].clamp(-1.0, 1.0) } else { rows[i][j] },
-        )
-      }
-    }
-  }
-
-  matrix.build(rows.size, (i, j) => {
-    if i == j { return 1.0 }
-    entry = rows[max(i, j)][min(i, j)]
-    if entry.abs() <= 1.0 + input_tolerance { entry.clamp(-1.0, 1.0) } else { entry }
-  })
 }
 
 fn nearest_valid(table: Rows, held: [(Int, Int)], floor: F64) -> Correlation? {
@@ -136,16 +115,18 @@ fn with_held(found: [List<F64>], table: [List<F64>], held: [(Int, Int)]) -> Rows
     identical(result[max(i, j)][min(i, j)], table[max(i, j)][min(i, j)])
   }
 
-  var rows = matrix.build(table.size, (i, j) => found[i][j])
+  var rows =
+    matrix.build(table.size, (i, j) => if i == j { 1.0 } else { matrix.lower_entry(found, i, j) })
   for at, (i, j) in held {
     invariant every (k, l) in held[..at] {
       identical(rows[max(k, l)][min(k, l)], table[max(k, l)][min(k, l)])
     }
 
-    rows[max(i, j)][min(i, j)] = table[max(i, j)][min(i, j)]
+    entry = matrix.lower_entry(table, i, j)
+    (rows[i][j], rows[j][i]) = (entry, entry)
   }
 
-  matrix.build(table.size, (i, j) => if i == j { 1.0 } else { rows[max(i, j)][min(i, j)] })
+  rows
 }
 
 fn as_reference(rows: [List<F64>]) -> Correlation? {

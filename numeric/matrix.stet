@@ -35,6 +35,9 @@ pub fn build(size: Size, entry: fn(Int, Int) -> F64) -> Rows {
   List.filled_by(size, i => List.filled_by(size, j => entry(i, j)))
 }
 
+// Entry (i, j) or its mirror image, whichever isn't above the diagonal.
+pub inline fn lower_entry(rows: [List<F64>], i: Int, j: Int) -> F64 { rows[max(i, j)][min(i, j)] }
+
 // This and the next function also take matrices that aren't square.
 pub fn transpose(rows: [List<F64>]) -> Rows {
   List.filled_by(rows[0].size, j => rows.map(row => row[j]))
