@@ -1,7 +1,6 @@
 // Repairs a table to the nearest valid matrix. numeric/nearest.stet proposes an answer, and it's
 // accepted here only as a reference would be.
 
-import ./conditioning
 import ./correlation { Correlation }
 import ./covariance { Covariance }
 import ./numeric/matrix { Rows, is_square }
@@ -18,33 +17,38 @@ const widest_correlation = 2.0
 // the floor. Repairing that answer takes little pull, and never moves it away from the nearest.
 const max_searches = 3
 
+// How far below the floor an answer's eigenvalues may be. It's only half of what a table is
+// allowed, so that an answer that's given back still passes after a change of units.
+const answer_tolerance = input_tolerance / 2.0
+
 internal fn correlations(rows: [List<F64>], held: [(Int, Int)], floor: F64) -> (Correlation, Report)
     fails Problem {
   reference.check_square_and_finite(rows)
   reference.check_diagonal(rows)
   reference.check_pairs(rows, widest_correlation)
-  check_request(rows.size, held, floor)
-
-  table = reference.cleaned(rows)
-  repaired = nearest_valid(table, held, floor) else fail :cannot_hold
-  summary = report.compare(table, repaired.matrix, conditioning.smallest_eigenvalue(table))
-  (repaired, summary)
+  (table, repaired) = clean_and_repair(rows, held, floor)
+  (repaired, report.compare(table, repaired.matrix))
 }
 
 internal fn covariances(rows: [List<F64>], held: [(Int, Int)], floor: F64) -> (Covariance, Report)
     fails Problem {
   (deviations, scaled) = covariance.take_apart(rows, widest_correlation)
-  check_request(rows.size, held, floor)
-
-  table = reference.cleaned(scaled)
-  found = nearest_valid(table, held, floor) else fail :cannot_hold
+  (table, found) = clean_and_repair(scaled, held, floor)
   repaired = Covariance.of(scaled_back(rows, deviations, table, found.matrix)) catch _ {
     panic("repaired correlations are no longer valid in their units")
   }
 
-  summary =
-    report.compare(table, repaired.correlation.matrix, conditioning.smallest_eigenvalue(table))
-  (repaired, summary)
+  (repaired, report.compare(table, repaired.correlation.matrix))
+}
+
+// Takes correlations whose form has been checked. Returns them without their float errors, which is
+// what a report compares, and then their repair.
+fn clean_and_repair(rows: [List<F64>], held: [(Int, Int)], floor: F64) -> (Rows, Correlation)
+    fails Problem {
+  check_request(rows.size, held, floor)
+  table = reference.cleaned(rows)
+  repaired = unmoved(table, floor) else nearest_valid(table, held, floor) else fail :cannot_hold
+  (table, repaired)
 }
 
 // Gives covariances the correlations `after`. Where that's no change from `before`, the covariance
@@ -73,30 +77,34 @@ fn check_request(size: Int, held: [(Int, Int)], floor: F64) fails Problem {
   }
 }
 
+// The table as it is, if it's valid and meets the floor.
+fn unmoved(table: Rows, floor: F64) -> Correlation? {
+  // With no floor, the check on a reference decides alone, so that the two never disagree.
+  if floor == 0.0 or is_above(table, floor - input_tolerance) { as_reference(table) } else { none }
+}
+
+// Searches, again if need be, until an answer is accepted.
 fn nearest_valid(table: Rows, held: [(Int, Int)], floor: F64) -> Correlation? {
   proved require is_square(table, table.size), are_pairs(held, table.size)
   claim if result is some(valid) { keeps_correlations(valid.matrix, table, held) }
   claim if held.is_empty() { result is not none }
 
-  // With no floor, the check on a reference decides alone, so that the two never disagree.
-  if (floor == 0.0 or is_above(table, floor - input_tolerance))
-      and as_reference(table) is some(valid) {
-    return valid
-  }
-
-  // Only half of the tolerance is used, so that the answer still passes after a change of units.
   var rows = copy table
   for _ in 0..max_searches {
     found = nearest.find(rows, held, floor) else break
     rows = with_held(found, table, held)
-    if as_reference(rows) is some(valid) and is_above(valid.matrix, floor - input_tolerance / 2.0) {
-      return valid
-    }
+    if accepted(rows, floor) is some(valid) { return valid }
   }
 
   // Zeros meet any floor, so only a numerical bug could leave this request without an answer.
   if held.is_empty() { panic("a repair with nothing held found no answer") }
   none
+}
+
+// A search's answer, if it's valid and meets the floor.
+fn accepted(rows: [List<F64>], floor: F64) -> Correlation? {
+  valid = try as_reference(rows)
+  if is_above(valid.matrix, floor - answer_tolerance) { valid } else { none }
 }
 
 // Whether every eigenvalue is above `limit`. The eigenvalues themselves are only known to within

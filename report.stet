@@ -1,5 +1,6 @@
 // What a repair or a rounding changed.
 
+import ./conditioning
 import ./numeric/matrix { is_square }
 
 // Its figures are those of the correlations, even for a covariance table.
@@ -26,10 +27,11 @@ pub Report is Shown {
   }
 }
 
-internal fn compare(before: [List<F64>], after: [List<F64>], smallest_before: F64) -> Report {
+internal fn compare(before: [List<F64>], after: [List<F64>]) -> Report {
   proved require is_square(before, before.size), is_square(after, before.size)
   claim is_largest_move(result.largest_move, before, after)
 
+  smallest_before = conditioning.smallest_eigenvalue(before)
   changes = matrix.build(before.size, (i, j) => after[i][j] - before[i][j])
   Report {
     distance: matrix.length(changes.map(row => matrix.length(row))),

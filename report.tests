@@ -11,8 +11,10 @@ test "an exact tie goes to the lowest row, and then the lowest column" {
 
 test "a report says what moved, or that nothing did" {
   before = table_with([(2, 0), (3, 1)], 0.75)
-  expect "{compare(before, table_with([(2, 0), (3, 1)], 0.25), -0.25)}"
+  changed = compare(before, table_with([(2, 0), (3, 1)], 0.25))
+  expect changed.smallest_eigenvalue_before.is_near(-0.75, 1e-15)
+  expect "{Report { ..changed, smallest_eigenvalue_before: -0.25 }}"
     == "distance 1, smallest eigenvalue before -0.25, entry [2][0] moved most, from 0.75 to 0.25"
-  expect "{compare(before, before, 0.5)}"
+  expect "{Report { ..compare(before, before), smallest_eigenvalue_before: 0.5 }}"
     == "distance 0, smallest eigenvalue before 0.5, nothing moved"
 }

@@ -1,6 +1,5 @@
 // Rounds a correlation matrix to a number of decimals.
 
-import ./conditioning
 import ./correlation { Correlation }
 import ./numeric/decimal
 import ./numeric/matrix { is_square }
@@ -48,9 +47,7 @@ internal fn to_decimals(given: Correlation, decimals: Int) -> (Correlation, Repo
     decimal.equal_roundings(rows[i][j], rounded.matrix[i][j], given.matrix[i][j], decimals)
   }
 
-  smallest_before = conditioning.smallest_eigenvalue(given.matrix)
-  summary = report.compare(given.matrix, rounded.matrix, smallest_before)
-  (rounded, summary)
+  (rounded, report.compare(given.matrix, rounded.matrix))
 }
 
 // Whether each entry is the rounding of the one that was given.
@@ -66,13 +63,13 @@ pub proof fn second_rounding_moves_nothing(
   once: [List<F64>],
   twice: [List<F64>],
   decimals: Int,
-  summary: Report,
+  second_report: Report,
 ) {
   require is_rounded(once, given, decimals), is_rounded(twice, once, decimals)
-  require report.is_largest_move(summary.largest_move, once, twice)
+  require report.is_largest_move(second_report.largest_move, once, twice)
   claim every i in 0..given.size {
     every j in 0..given.size { twice[i][j] == once[i][j] }
   }
 
-  claim summary.largest_move is none
+  claim second_report.largest_move is none
 }
