@@ -1,6 +1,6 @@
 // Correlation matrices whose variables come in groups.
 
-import ./correlation { Correlation, is_exact_up_to }
+import ./correlation { Correlation, is_clean_up_to }
 import ./numeric/matrix { is_square }
 import ./problem { Problem }
 import ./reference { has_sound_pairs, is_finite_square }
@@ -72,13 +72,13 @@ internal fn independent(blocks: [Correlation]) -> Correlation fails Problem {
     }
 
     invariant every k in 0..at { variable_count(blocks[..k]) + blocks[k].matrix.size <= start }
-    invariant is_exact_up_to(entries, start)
+    invariant is_clean_up_to(entries, start)
     invariant every i in 0..start {
-      every j in start..size { entries[i][j] == 0.0 }
+      every j in start..size { identical(entries[i][j], 0.0) }
     }
 
     invariant every i in start..size {
-      every j in 0..size { entries[i][j] == 0.0 }
+      every j in 0..size { identical(entries[i][j], 0.0) }
     }
 
     end = start + block.size()
@@ -91,7 +91,10 @@ internal fn independent(blocks: [Correlation]) -> Correlation fails Problem {
 
       invariant every k in start..start + i {
         every j in 0..size {
-          entries[k][j] == if start <= j < end { block.matrix[k - start][j - start] } else { 0.0 }
+          identical(
+            entries[k][j],
+            if start <= j < end { block.matrix[k - start][j - start] } else { 0.0 },
+          )
         }
       }
 

@@ -18,7 +18,7 @@ pub type Correlation { pub readonly matrix: Rows, pub readonly factor: Rows }
     every entry in row { -1.0 <= entry <= 1.0 }
   }
   claim @factor.size == @matrix.size and is_lower_triangular(@factor)
-  // This one holds because `check_factor` tests it each time. The upper half follows by symmetry.
+  // This one holds because `assemble` tests it each time. The upper half follows by symmetry.
   claim every i in 0..@matrix.size {
     every j in 0..=i {
       @matrix[i][j].is_near(matrix.product_entry(@factor, i, j), 1e-9)
@@ -50,34 +50,26 @@ pub fn Correlation.of(rows: [List<F64>]) -> Correlation fails Problem {
   claim if succeeds { result.size() == rows.size and is_square(rows, rows.size) }
   claim if succeeds {
     every i in 0..rows.size {
-      rows[i][i].is_near(1.0, 1e-10) and every j in 0..i {
-        rows[i][j].is_near(rows[j][i], 1e-10)
-          and rows[i][j].abs() <= 1.0 + 1e-10
-          and result.matrix[i][j] == rows[i][j].clamp(-1.0, 1.0)
-      }
+      every j in 0..i { result.matrix[i][j] == rows[i][j].clamp(-1.0, 1.0) }
     }
   }
 
   reference.check_square_and_finite(rows)
   reference.check_diagonal(rows)
   reference.check_pairs(rows)
-  from_entries_and_factor(rows, reference.factorize(reference.cleaned(rows)))
+  entries = reference.cleaned(rows)
+  lower = reference.factorize(entries)
+  from_entries_and_factor(entries, lower)
 }
 
-// Pairs a matrix with the lower triangular factor that was found for it.
-internal fn from_entries_and_factor(rows: [List<F64>], lower: [List<F64>]) -> Correlation {
-  proved require rows.size > 0
-  claim result.matrix.size == rows.size
-  claim if is_exact_up_to(rows, rows.size) {
-    every i in 0..rows.size {
-      every j in 0..rows.size { result.matrix[i][j] == rows[i][j] }
-    }
-  }
+// Pairs entries that need no cleaning with the lower triangular factor that was found for them.
+internal fn from_entries_and_factor(take entries: Rows, lower: [List<F64>]) -> Correlation {
+  proved require entries.size > 0, is_clean_up_to(entries, entries.size)
+  claim identical(result.matrix, entries)
 
-  entries = reference.cleaned(rows, slack: F64.infinity())
-  factor = lower_triangle(lower, rows.size)
-  check_factor(entries, matrix.times_transpose(factor))
-  Correlation { matrix: entries, factor }
+  factor = lower_triangle(lower, entries.size)
+  product = matrix.times_transpose(factor)
+  assemble(entries, factor, product)
 }
 
 // Makes the correlations of lower × lowerᵀ, for a lower triangular matrix.
@@ -87,8 +79,23 @@ internal fn from_factor(lower: [List<F64>]) -> Correlation {
 
   factor = lower_triangle(List.filled_by(lower.size, i => unit_row(lower[i], i)), lower.size)
   product = matrix.times_transpose(factor)
-  entries = reference.cleaned(product, slack: F64.infinity())
-  check_factor(entries, product)
+
+  // The factor's rows have length 1, so any overshoot in their products is float error.
+  assemble(reference.cleaned(product, slack: F64.infinity()), factor, product)
+}
+
+// `product` is factor × factorᵀ. It's passed in because it's slow to find, and a draw already has
+// it.
+fn assemble(take entries: Rows, take factor: Rows, product: [List<F64>]) -> Correlation {
+  proved require entries.size > 0, is_clean_up_to(entries, entries.size)
+  proved require factor.size == entries.size, is_lower_triangular(factor)
+  proved require is_square(product, entries.size),
+    every i in 0..entries.size {
+      every j in 0..=i { identical(product[i][j], matrix.product_entry(factor, i, j)) }
+    }
+
+  // No input should fail this. It's here so that a numerical bug can't return a wrong factor.
+  if not is_reproduced(entries, product) { panic("a factor doesn't reproduce its matrix") }
   Correlation { matrix: entries, factor }
 }
 
@@ -104,11 +111,6 @@ fn unit_row(row: [F64], diagonal: Int) -> List<F64> {
 
 fn lower_triangle(rows: [List<F64>], size: Size) -> Rows {
   matrix.build(size, (i, j) => if j <= i { rows[i][j] } else { 0.0 })
-}
-
-// No input should fail this. It's here so that a numerical bug can't return a wrong factor.
-fn check_factor(entries: [List<F64>], product: [List<F64>]) {
-  if not is_reproduced(entries, product) { panic("a factor doesn't reproduce its matrix") }
 }
 
 fn is_reproduced(entries: [List<F64>], product: [List<F64>]) -> Bool {
@@ -128,9 +130,10 @@ fn is_reproduced(entries: [List<F64>], product: [List<F64>]) -> Bool {
 }
 
 // Whether the first `count` rows have none of the errors that `reference.cleaned` removes.
-internal spec fn is_exact_up_to(rows: [List<F64>], count: Int) -> Bool {
+internal spec fn is_clean_up_to(rows: [List<F64>], count: Int) -> Bool {
   is_square(rows, rows.size) and count <= rows.size and every i in 0..count {
-    rows[i][i] == 1.0
-      and every j in 0..count { -1.0 <= rows[i][j] <= 1.0 and rows[i][j] == rows[j][i] }
+    rows[i][i] == 1.0 and every j in 0..count {
+      -1.0 <= rows[i][j] <= 1.0 and identical(rows[i][j], rows[j][i])
+    }
   }
 }

@@ -155,7 +155,6 @@ pub fn draw_covariance_near(edit rng: Rng, center: Covariance, degrees: Int) -> 
 // None may be negative, but they can have any total.
 pub fn draw_covariance_with_eigenvalues(edit rng: Rng, eigenvalues: [F64]) -> Covariance
     fails Problem {
-  claim if eigenvalues.any(value => value < 0.0) { fails and identical(rng, old rng) }
   claim (succeeds or fails :bad_variance(_))
     == (eigenvalues.size > 0 and eigenvalues.all(value => value >= 0.0 and value.is_finite()))
   claim if fails { fails :bad_variance(_) or identical(rng, old rng) }
