@@ -23,28 +23,30 @@ pub Conditioning is Shown {
 }
 
 // The eigenvalues of a positive semidefinite matrix, largest first, with those that are lost in
-// rounding as 0.
-internal fn spectrum(take rows: List<List<F64>>) -> List<F64> { without_noise(eigen.values(rows)) }
+// float error as 0.
+internal fn eigenvalues(take rows: List<List<F64>>) -> List<F64> {
+  without_noise(eigen.values(rows))
+}
 
 fn without_noise(values: [F64]) -> List<F64> {
   claim result.size == values.size
   claim every k, value in values {
-    identical(result[k], if value > floor_for(values) { value } else { 0.0 })
+    identical(result[k], if value > noise_level_for(values) { value } else { 0.0 })
   }
 
-  noise = eigen.noise_floor(values.size, values[0])
+  noise = eigen.noise_level(values.size, values[0])
   values.map(value => if value > noise { value } else { 0.0 })
 }
 
-// As in a summary, one that's too small to tell from rounding is given as 0. So this is for
+// As in a summary, one that's too small to tell from float error is given as 0. So this is for
 // reports, and can't say whether a floor is met.
 internal fn smallest_eigenvalue(rows: [List<F64>]) -> F64 {
   values = eigen.values(rows)
   smallest = values[values.size - 1]
-  if smallest.abs() <= eigen.noise_floor(values.size, values[0]) { 0.0 } else { smallest }
+  if smallest.abs() <= eigen.noise_level(values.size, values[0]) { 0.0 } else { smallest }
 }
 
-internal fn rank(eigenvalues: [F64]) -> Int { eigenvalues.count(value => value > 0.0) }
+internal fn rank(values: [F64]) -> Int { values.count(value => value > 0.0) }
 
 internal fn singular(largest: F64, nonzero_count: Int) -> Conditioning {
   Conditioning {
@@ -73,7 +75,7 @@ internal fn full_rank(
   }
 }
 
-// The floor that NOTES.md gives, for eigenvalues that are listed largest first.
-spec fn floor_for(values: [F64]) -> F64 {
+// The noise level that README.md gives, for eigenvalues that are listed largest first.
+spec fn noise_level_for(values: [F64]) -> F64 {
   8.0 * F64(values.size).sqrt() * 2.220446049250313e-16 * (values.first() else 0.0)
 }

@@ -28,8 +28,8 @@ pub type Correlation { pub readonly matrix: Rows, pub readonly factor: Rows }
 // The number of variables.
 pub fn Correlation.size(self) -> Size { @matrix.size }
 
-// The eigenvalues, largest first. One that's too small to tell from rounding is given as 0.
-pub fn Correlation.eigenvalues(self) -> List<F64> { conditioning.spectrum(@matrix) }
+// The eigenvalues, largest first. One that's too small to tell from float error is given as 0.
+pub fn Correlation.eigenvalues(self) -> List<F64> { conditioning.eigenvalues(@matrix) }
 
 // Works out how close the matrix is to degenerate. It finds the eigenvalues anew on each call.
 pub fn Correlation.conditioning(self) -> Conditioning {

@@ -33,7 +33,7 @@ pub type Report = report.Report
 // for.
 pub const factor_tolerance = correlation.factor_tolerance
 
-// How far input may be from valid, on the scale of a correlation, and still count as rounding.
+// How far input may be from valid, on the scale of a correlation, and still count as float error.
 pub const input_tolerance = reference.input_tolerance
 
 // Draws a matrix so that every valid one of this size is equally likely.

@@ -63,7 +63,7 @@ pub fn Covariance.of(rows: [List<F64>]) -> Covariance fails Problem {
 }
 
 // Checks a table's form, with correlations of up to `limit`, and returns its deviations and its
-// correlations. They may still have rounding errors or a negative eigenvalue.
+// correlations. They may still have float errors or a negative eigenvalue.
 internal fn take_apart(rows: [List<F64>], limit: F64) -> (List<F64>, Rows) fails Problem {
   proved require 1.0 <= limit <= 2.0
   claim succeeds == has_covariance_form(rows, limit)
@@ -133,7 +133,7 @@ pub fn Covariance.from_deviations(correlations: Correlation, deviations: [F64]) 
   assemble(rows, correlations, deviations)
 }
 
-// The eigenvalues, largest first. One that's lost in the rounding of the largest is given as 0.
+// The eigenvalues, largest first. One that's lost in the float error of the largest is given as 0.
 pub fn Covariance.eigenvalues(self) -> List<F64> {
   widest = @deviations.max() else panic("a matrix has a variable")
   @eigenvalues_in(widest).map(value => value * widest * widest)
@@ -157,7 +157,7 @@ pub fn Covariance.conditioning(self) -> Conditioning {
   span = widest / narrowest
   condition_number = stretch * squeeze * span * span
 
-  // If all the eigenvalues are equal, rounding could put the two in the wrong order.
+  // If all the eigenvalues are equal, float error could put the two in the wrong order.
   conditioning.full_rank(largest, min(smallest, largest), max(condition_number, 1.0), @factor)
 }
 
@@ -170,7 +170,7 @@ fn Covariance.eigenvalues_in(self, unit: F64) -> List<F64> {
 // The eigenvalues that the matrix would have with these deviations.
 fn Covariance.scaled_eigenvalues(self, scales: [F64]) -> List<F64> {
   rows = @correlation.matrix
-  conditioning.spectrum(matrix.build(rows.size, (i, j) => scales[i] * scales[j] * rows[i][j]))
+  conditioning.eigenvalues(matrix.build(rows.size, (i, j) => scales[i] * scales[j] * rows[i][j]))
 }
 
 // The inverse's largest eigenvalue, with the deviations measured in this unit. Its reciprocal is
@@ -178,7 +178,7 @@ fn Covariance.scaled_eigenvalues(self, scales: [F64]) -> List<F64> {
 fn Covariance.inverse_stretch_in(self, unit: F64) -> F64 {
   inverse = triangular.invert(@correlation.factor)
   scaled = matrix.build(@size(), (i, k) => inverse[i][k] * (unit / @deviations[k]))
-  conditioning.spectrum(matrix.times_transpose(scaled))[0]
+  conditioning.eigenvalues(matrix.times_transpose(scaled))[0]
 }
 
 // A subnormal variance has too few digits for a factor to reproduce it within tolerance.
@@ -206,7 +206,7 @@ fn assemble(rows: [List<F64>], take correlations: Correlation, deviations: [F64]
 }
 
 // Reads only the entries that are kept. One whose correlation was limited to -1 to 1 may be off by
-// `input_tolerance`, and as much again leaves room for rounding.
+// `input_tolerance`, and as much again leaves room for float error.
 fn entries_agree(rows: [List<F64>], correlations: [List<F64>], deviations: [F64]) -> Bool {
   proved require is_square(rows, deviations.size), is_square(correlations, deviations.size)
   claim result == every i in 0..rows.size {

@@ -98,16 +98,17 @@ internal fn factorize(entries: [List<F64>]) -> Rows fails Problem {
   if smallest < -input_tolerance { fail :not_positive_semidefinite(smallest) }
 
   // Noise is dropped, so that draws around a singular reference are singular in the same way. Only
-  // half of the floor counts, so that `conditioning` never sees an eigenvalue that the factor
+  // half of the noise level counts, so that `conditioning` never sees an eigenvalue that the factor
   // lacks.
   largest = values.max() else panic("a reference isn't empty")
-  noise = min(eigen.noise_floor(values.size, largest) / 2.0, input_tolerance)
+  noise = min(eigen.noise_level(values.size, largest) / 2.0, input_tolerance)
   roots = values.map(value => if value > noise { value.sqrt() } else { 0.0 })
   triangular.from_square(matrix.build(entries.size, (i, k) => vectors[k][i] * roots[k]))
 }
 
 // For an eigenvector, this is its eigenvalue. With thousands of variables, the computed eigenvalue
-// can be off by `input_tolerance`, but this is never negative for a valid matrix, beyond rounding.
+// can be off by `input_tolerance`, but this is never negative for a valid matrix, beyond float
+// error.
 fn variance_along(entries: [List<F64>], direction: [F64]) -> F64 {
   math.exact_dot(direction, entries.map(row => math.exact_dot(row, direction)))
 }

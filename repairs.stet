@@ -13,8 +13,8 @@ import ./report { Report }
 // Stresses and pairwise estimates overshoot 1, but a number beyond this isn't a correlation at all.
 const widest_correlation = 2.0
 
-// When a table pulls very hard against its held entries, rounding can leave an answer just short of
-// the floor. Repairing that answer takes little pull, and never moves it away from the nearest.
+// When a table pulls very hard against its held entries, float error can leave an answer just short
+// of the floor. Repairing that answer takes little pull, and never moves it away from the nearest.
 const max_searches = 3
 
 // How far below the floor an answer's eigenvalues may be. It's only half of what a table is
@@ -108,7 +108,7 @@ fn accepted(rows: [List<F64>], floor: F64) -> Correlation? {
 }
 
 // Whether every eigenvalue is above `limit`. The eigenvalues themselves are only known to within
-// rounding of the largest, which in a large table can be more than the floor.
+// float error of the largest, which in a large table can be more than the floor.
 fn is_above(rows: [List<F64>], limit: F64) -> Bool {
   lowered = matrix.build(rows.size, (i, j) => if i == j { rows[i][j] - limit } else { rows[i][j] })
   triangular.cholesky(lowered, 0.0) is not none
@@ -153,7 +153,7 @@ internal spec fn are_pairs(held: [(Int, Int)], size: Int) -> Bool {
 }
 
 // Whether each held entry is the table's, from below its diagonal. Only one that was beyond -1 or 1
-// by rounding may differ.
+// by float error may differ.
 internal spec fn keeps_correlations(
   repaired: [List<F64>],
   rows: [List<F64>],

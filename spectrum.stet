@@ -49,7 +49,7 @@ fn random_orthogonal(edit rng: Rng, size: Size) -> Rows {
 internal fn equalize_lengths(edit rows: Rows) {
   var excess = rows.map(row => math.dot(row, row) - 1.0)
 
-  // Each pass finishes a row. Once one kind has run out, the rest are off only by rounding.
+  // Each pass finishes a row. Once one kind has run out, the rest are off only by float error.
   for _ in 1..rows.size {
     short = excess.find_where(x => x < 0.0) else return
     long = excess.find_where(x => x > 0.0) else return

@@ -25,7 +25,7 @@ pub fn solve(
     direction = guess
     last_overlap = overlap
 
-    // If A is nearly singular, rounding can leave a direction with no curvature to follow.
+    // If A is nearly singular, float error can leave a direction with no curvature to follow.
     image = times(direction)
     stride = overlap / math.dot(direction, image)
     if not (stride > 0.0 and stride.is_finite()) { break }

@@ -7,8 +7,9 @@ import math
 import ./matrix { Rows }
 import ./reflection { Reflection }
 
-// Equal terms all round a running total in the same direction. Without subtotals, a matrix of 3,000
-// variables in blocks would have eigenvalues that are off by more than a reference's tolerance.
+// Equal terms all give a running total an error in the same direction. Without subtotals, a matrix
+// of 3,000 variables in blocks would have eigenvalues that are off by more than a reference's
+// tolerance.
 const rows_per_subtotal = 32
 
 // `coupling[k]` is the entry between `diagonal[k]` and `diagonal[k + 1]`.
@@ -29,8 +30,8 @@ pub fn decompose(take symmetric: Rows) -> (List<F64>, Rows) {
   (band.diagonal, vectors)
 }
 
-// How far rounding may have moved a computed eigenvalue, so that one below this may really be 0.
-pub fn noise_floor(size: Int, largest: F64) -> F64 {
+// How far float error may have moved a computed eigenvalue, so that one below this may really be 0.
+pub fn noise_level(size: Int, largest: F64) -> F64 {
   8.0 * F64(size).sqrt() * F64.epsilon() * largest
 }
 

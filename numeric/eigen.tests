@@ -10,21 +10,21 @@ test "the matrix of min(i, j) has its known eigenvalues" {
   found = values(matrix.build(size, (i, j) => F64(min(i, j) + 1)))
   for k, value in found {
     expected = 0.25 / (F64(2 * k + 1) * pi / F64(4 * size + 2)).sin().powi(2)
-    expect value.is_near(expected, noise_floor(size, found[0]))
+    expect value.is_near(expected, noise_level(size, found[0]))
   }
 }
 
 test "a matrix of ones has one eigenvalue, and the rest are noise" {
   size = each(2, 3, 7, 50, 150)
   found = values(matrix.build(size, (_, _) => 1.0))
-  noise = noise_floor(size, F64(size))
+  noise = noise_level(size, F64(size))
   expect found[0].is_near(F64(size), noise)
   expect found[1..].all(value => value.abs() <= noise)
 }
 
-// Equal entries all round in the same direction, so blocks are the hardest case. A reference is
-// judged to 1e-10, which for 4,000 variables is only about 100 roundings of its largest eigenvalue.
-test "large blocks have their known eigenvalues, to a few roundings of the largest" {
+// Equal entries all err in the same direction, so blocks are the hardest case. A reference is
+// judged to 1e-10, which for 4,000 variables is only about 100 epsilons of its largest eigenvalue.
+test "large blocks have their known eigenvalues, to a few epsilons of the largest" {
   var rng = random.new(each(0..16))
   size = rng.between(700, 900)
   first = [1, 2, 10, size / 2, size - 10, size - 2, size - 1][rng.below(7)]

@@ -18,10 +18,11 @@ import ./step_solver { StepSolver }
 import ./target { Target }
 
 // Held entries must also allow a floor that's about this much higher. With no room at all, a matrix
-// could miss them only by rounding, and still be far from the nearest.
+// could miss them only by float error, and still be far from the nearest.
 const least_room = 1e-5
 
-// A request may be refused if it has less room than 0.001. This stays clear of that, for rounding.
+// A request may be refused if it has less room than 0.001. This stays clear of that, for float
+// error.
 const promised_room = 0.00099
 
 // No correlation can be larger than what the floor leaves of the diagonal. If that's below this,
@@ -203,10 +204,10 @@ fn Search.converge(edit self) -> Bool {
     gain = @step(room: 0.0, least_share: least_share)
     miss = @total_miss(room: 0.0)
 
-    // Misses that are lost in the rounding of the positive part can't be removed, whatever they'd
-    // gain.
+    // Misses that are lost in the float error of the positive part can't be removed, whatever
+    // they'd gain.
     has_caught_up = gain < small_gain * F64(@target.size()) * @smoothing
-      or miss < eigen.noise_floor(@target.size(), @split.largest())
+      or miss < eigen.noise_level(@target.size(), @split.largest())
     if not has_caught_up { continue }
     if not @is_sharp() {
       @smoothing = max(@smoothing / sharpening, @least_smoothing())
@@ -226,7 +227,7 @@ fn Search.least_smoothing(self) -> F64 {
   // This is 1e-8, or less for a small repair.
   harmless = 1e-9 * (-@split.smallest()).clamp(0.0, 10.0)
 
-  // With a smaller move than this, a step's gain would be lost in rounding.
+  // With a smaller move than this, a step's gain would be lost in float error.
   measurable = 64.0 * F64.epsilon() * @split.magnitude()
 
   // This is a tenth of the error that an answer is allowed.
@@ -255,8 +256,8 @@ fn Search.direction(
 ) -> List<F64> {
   tolerance = @tolerance(matrix.length(misses), room, least_share)
 
-  // Where the positive part hardly responds, rounding alone would cause long steps. So this is
-  // added to every response. It grows with that rounding, and has a margin of ten.
+  // Where the positive part hardly responds, float error alone would cause long steps. So this is
+  // added to every response. It grows with that float error, and has a margin of ten.
   damping = 10.0 * (F64.epsilon() * @scale(room)).powi(2) / @smoothing
   derivative = @split.derivative(@target.cells, @last_smoothing)
   @solver.solve(derivative, damping, misses.map(miss => -miss), tolerance, max_work)
@@ -270,8 +271,9 @@ fn Search.tolerance(self, total: F64, room: F64, least_share: F64) -> F64 {
   leeway = 1000.0
   needed = leeway * @smoothing / @split.magnitude()
 
-  // The noise floor has a margin of 8, and without it, it's about the rounding that's really there.
-  unavoidable = eigen.noise_floor(@target.size(), @scale(room)) / 8.0
+  // The noise level has a margin of 8, and without it, it's about the float error that's really
+  // there.
+  unavoidable = eigen.noise_level(@target.size(), @scale(room)) / 8.0
   max(needed.clamp(least_share * total, loosest_share * total), unavoidable)
 }
 
@@ -279,7 +281,7 @@ fn Search.tolerance(self, total: F64, room: F64, least_share: F64) -> F64 {
 fn Search.scale(self, room: F64) -> F64 { max(@split.largest(), @target.diagonal(room)) }
 
 // Takes the whole step, unless that overshoots, and then looks for where the function levels out.
-// It goes by slopes, since differences in the function's value are soon lost in rounding.
+// It goes by slopes, since differences in the function's value are soon lost in float error.
 fn Search.advance(edit self, direction: [F64], gain: F64, room: F64) {
   start = copy @shifted
   var stride = 1.0
@@ -320,7 +322,8 @@ fn Search.misses(self, room: F64) -> List<F64> {
 
 fn Search.total_miss(self, room: F64) -> F64 { matrix.length(@misses(room)) }
 
-// A total miss below this may be just rounding. The limit keeps a wild step from passing for that.
+// A total miss below this may be just float error. The limit keeps a wild step from passing for
+// that.
 fn Search.noise(self) -> F64 {
-  min(eigen.noise_floor(@target.size(), @split.magnitude()), 1e-8)
+  min(eigen.noise_level(@target.size(), @split.magnitude()), 1e-8)
 }

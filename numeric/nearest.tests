@@ -41,7 +41,7 @@ test "held entries that leave no room are ruled out in a few steps" {
 }
 
 // The amounts are then a multiple of the identity, for which the limit is met exactly.
-test "rounding doesn't rule out held zeros" {
+test "float error doesn't rule out held zeros" {
   table = equicorrelated(each(2..9), 0.0)
   expect find(table, [(1, 0)], each(0.0, 0.1, 0.3, 0.7)) is not none
 }

@@ -1,7 +1,7 @@
 // The positive part of a symmetric matrix, and its derivative.
 //
 // The positive part has the matrix's eigenvectors, with 0 in place of each negative eigenvalue.
-// It's the nearest matrix that's positive semidefinite. Here its corner at 0 is rounded off: an
+// It's the nearest matrix that's positive semidefinite. Here its corner at 0 is smoothed: an
 // eigenvalue λ becomes the positive x for which x (x - λ) = smoothing.
 
 import math
@@ -38,7 +38,7 @@ pub fn Split.new(take symmetric: Rows) -> Split {
 pub fn Split.smallest(self) -> F64 { @values.min() else panic("a matrix has a variable") }
 pub fn Split.largest(self) -> F64 { @values.max() else panic("a matrix has a variable") }
 
-// The size of the eigenvalue that's furthest from 0, which sets the scale of rounding errors.
+// The size of the eigenvalue that's furthest from 0, which sets the scale of float errors.
 pub fn Split.magnitude(self) -> F64 { max(-@smallest(), @largest()) }
 
 // These entries of the positive part.

@@ -16,7 +16,7 @@ pub fn onto_first_axis(vector: [F64]) -> (Reflection, F64) {
   }
 
   // Landing on the side opposite to the first entry avoids cancellation. The weight is measured
-  // from the normal as it was rounded, so that a subnormal vector still gives a true reflection.
+  // from the normal as it's stored, so that a subnormal vector still gives a true reflection.
   side = (1.0).copysign(vector[0])
   var normal = vector.map(x => x / length)
   normal[0] += side

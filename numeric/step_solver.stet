@@ -10,13 +10,13 @@ import ./guide { Layout }
 import ./matrix { Rows }
 import ./positive_part { Cell, Derivative }
 
-// A fresh factor is exact but for rounding, so more steps than this wouldn't help.
+// A fresh factor is exact but for float error, so more steps than this wouldn't help.
 const steps_with_fresh_factor = 20
 
 // This many rows of the factor are worked on together, so that they stay in the cache.
 const rows_per_pass = 32
 
-// Beside an entry of the diagonal, this share of it is lost in rounding.
+// Beside an entry of the diagonal, this share of it is lost in float error.
 const negligible = 1e-13
 
 pub type StepSolver {
@@ -96,7 +96,7 @@ fn StepSolver.step_cost(self, cell_count: Int) -> F64 {
 }
 
 // Cholesky's method, in place. Unlike `triangular.cholesky`, it gives a usable factor even for a
-// matrix that's singular to rounding, since this one only has to be a good guide.
+// matrix that's singular to within float error, since this one only has to be a good guide.
 simd fn factorize(take lower: Rows, damping: F64) -> Rows {
   for i, edit row in lower { row[i] += negligible * row[i] + damping }
   for first in 0..lower.size by rows_per_pass {

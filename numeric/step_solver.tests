@@ -11,7 +11,7 @@ test "a factor undoes its matrix, across several passes" {
   for k, found in undo(factor, b) { expect found.is_near(x[k], 1e-9) }
 }
 
-test "a matrix that rounding has made indefinite still gets a factor" {
+test "a matrix that float error has made indefinite still gets a factor" {
   factor = factorize([[1.0], [1.0 + 1e-12, 1.0], [0.5, 0.5, 1.0]], 0.0)
   for i, row in factor { expect 0.5 < row[i] < 2.0 }
 }

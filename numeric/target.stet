@@ -45,7 +45,7 @@ pub fn Target.is_ruled_out_by(self, amounts: [F64], room: F64) -> Bool {
   positive_part.add_at(edit added, @cells, amounts)
   values = eigen.values(added)
 
-  // The limit may be met exactly, so the eigenvalue is raised by far more than its rounding.
+  // The limit may be met exactly, so the eigenvalue is raised by far more than its float error.
   largest = values[0] + 1e-12 * matrix.length(values)
   fixed = @cells.map(((i, j)) => @wanted(i, j, room))
   2.0 * math.exact_dot(amounts, fixed) > largest * F64(@size()) * @diagonal(room)

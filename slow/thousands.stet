@@ -1,4 +1,4 @@
-// Tries singular references with thousands of variables, where rounding comes closest to the
+// Tries singular references with thousands of variables, where float error comes closest to the
 // tolerance of 1e-10. It takes minutes, so the gate doesn't run it:
 //
 //     stet build slow/thousands.stet -o tmp/thousands && tmp/thousands

@@ -1,6 +1,6 @@
 // Repairs large tables of closely correlated variables with nothing held, and with floors that are
-// smaller than the rounding of their largest eigenvalue. It takes minutes, so the gate doesn't run
-// it:
+// smaller than the float error of their largest eigenvalue. It takes minutes, so the gate doesn't
+// run it:
 //
 //     stet build slow/unheld.stet -o tmp/unheld && tmp/unheld
 

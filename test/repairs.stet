@@ -35,7 +35,7 @@ fn main() {
   timed("a tenth of the pairs held", estimate, scattered, 0.05)
 
   // The chain leaves the least room for which a repair must succeed, and the rest pulls at it as
-  // hard as it can. At the usual size, rounding leaves the first answer short of the floor.
+  // hard as it can. At the usual size, float error leaves the first answer short of the floor.
   twisted = symmetric(size, (i, j) => {
     if i == j + 1 { 0.999 } else if (i / 35 + j / 35) % 2 == 0 { 2.0 } else { -2.0 }
   })

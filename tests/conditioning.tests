@@ -41,20 +41,20 @@ fn nearly_singular(size: Size, gap: F64) -> Correlation {
   Correlation.of(rows)
 }
 
-// The floor in NOTES.md, as a share of the largest eigenvalue.
-fn floor_share(size: Int) -> F64 { 8.0 * F64(size).sqrt() / F64(1 << 52) }
+// The noise level in README.md, as a share of the largest eigenvalue.
+fn noise_share(size: Int) -> F64 { 8.0 * F64(size).sqrt() / F64(1 << 52) }
 
-test "a correlation matrix is singular just when an eigenvalue is under the floor" {
+test "a correlation matrix is singular just when an eigenvalue is under the noise level" {
   size = each(2, 9, 100)
-  floor = 2.0 * floor_share(size)
+  noise = 2.0 * noise_share(size)
 
-  below = nearly_singular(size, 0.9 * floor)
+  below = nearly_singular(size, 0.9 * noise)
   expect below.eigenvalues()[size - 1] == 0.0
   expect below.conditioning().rank == size - 1
   expect Covariance.of(below.matrix).conditioning().rank == size - 1
 
-  above = nearly_singular(size, 1.1 * floor)
-  expect above.eigenvalues()[size - 1].is_near(1.1 * floor, 0.1 * floor)
+  above = nearly_singular(size, 1.1 * noise)
+  expect above.eigenvalues()[size - 1].is_near(1.1 * noise, 0.1 * noise)
   expect above.conditioning().rank == size
   expect Covariance.of(above.matrix).conditioning().rank == size
 }

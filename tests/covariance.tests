@@ -37,7 +37,7 @@ test "each kind of invalid covariance matrix is reported" {
   expect Covariance.of([[0.0, 1e-9], [0.0, 9.0]]) fails :not_symmetric(1, 0)
 }
 
-test "rounding errors are judged as correlations, and the entries below the diagonal are kept" {
+test "float errors are judged as correlations, and the entries below the diagonal are kept" {
   unit = each(1e-150, 1.0, 1e150)
   (first, second, scale) = (4.0 * unit, 25.0 * unit, 10.0 * unit)
   (close, far) = (0.9e-10 * scale, 1.1e-10 * scale)

@@ -56,7 +56,7 @@ test "a variable that doesn't vary keeps its zeros, wherever it is and whether o
   expect repaired.correlation.matrix[(still + 1) % 5][(still + 2) % 5].is_near(-0.3, 1e-12)
 }
 
-test "a valid covariance table comes back as a reference would, with its rounding" {
+test "a valid covariance table comes back as a reference would, with its float errors" {
   rows: List<List<F64>> = [[4.0, 10.0000000005], [10.0000000004, 25.0]]
   (repaired, report) = corrgen.repair_covariance(rows, [(0, 1)])
   expect repaired == Covariance.of(rows) and repaired.matrix[0][1] == 10.0000000004

@@ -34,8 +34,8 @@ test "eigenvalues may cluster just under 1" {
   expect_chosen_eigenvalues(1, [:almost, :zero, :small, :zero, :two, :two, :one, :two, :almost])
 }
 
-// When equal values are added one at a time, each rounds the total in the same direction.
-test "hundreds of equal eigenvalues are kept, to a few roundings for each variable" {
+// When equal values are added one at a time, each makes the total err in the same direction.
+test "hundreds of equal eigenvalues are kept, to a few epsilons for each variable" {
   size = 500
   (count, high, low) = each((499, 500.0 / 499.0, 0.0), (250, 1.1, 0.9), (1, 150.7, 0.7))
   chosen = List.filled_by(size, k => if k < count { high } else { low })
@@ -71,7 +71,7 @@ test "eigenvalues that are negative or have the wrong total are refused" {
   expect corrgen.draw_with_eigenvalues(edit rng, [1e308, 1e308]) fails :wrong_total(_, 2)
 }
 
-test "a total that's off by rounding is spread over all the eigenvalues" {
+test "a total that's off by float error is spread over all the eigenvalues" {
   var rng = random.new(1)
   drawn = corrgen.draw_with_eigenvalues(edit rng, [3.0 + 2e-10, 0.0, 0.0])
   expect_valid(drawn)

@@ -130,7 +130,7 @@ test "a held block between two groups may have a low rank, or nearly so" {
     }
   })
 
-  // The order of the variables changes every rounding error, but not the answer.
+  // The order of the variables changes every float error, but not the answer.
   flipped = checked_repair(
     build(36, (i, j) => rows[35 - i][35 - j]),
     held.map(((i, j)) => (35 - i, 35 - j)),

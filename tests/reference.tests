@@ -45,13 +45,13 @@ test "the edge of validity is found to within the tolerance" {
   ) fails :not_positive_semidefinite(_)
 }
 
-test "another program's rounding is accepted and removed" {
+test "another program's float error is accepted and removed" {
   reference = Correlation.of([[0.9999999999999998, 0.30000000000000004], [0.3, 1.0]])
   expect reference.matrix == [[1.0, 0.3], [0.3, 1.0]]
   expect Correlation.of(equicorrelated(2, 1.0000000000000002)).matrix == [[1.0, 1.0], [1.0, 1.0]]
 }
 
-test "each kind of rounding error may be up to 1e-10 and no more" {
+test "each kind of float error may be up to 1e-10 and no more" {
   sign = each(-1.0, 1.0)
   (close, far) = (sign * 0.9e-10, sign * 1.1e-10)
   expect Correlation.of([[1.0, 0.5], [0.5, 1.0 + close]]).matrix == [[1.0, 0.5], [0.5, 1.0]]

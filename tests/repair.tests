@@ -124,7 +124,7 @@ test "a table of the wrong form is refused first, as a reference is" {
   expect corrgen.repair(equicorrelated(2, 85.0), held, floor) fails :correlation_out_of_range(1, 0)
 }
 
-test "a correlation may be from -2 to 2, give or take rounding" {
+test "a correlation may be from -2 to 2, give or take float error" {
   sign = each(-1.0, 1.0)
   expect corrgen.repair(equicorrelated(2, sign * (2.0 + 0.9e-10))).0.matrix[1][0]
     .is_near(sign, 1e-14)
@@ -146,7 +146,7 @@ test "the first bad pair is named as it was given" {
   expect corrgen.repair(equicorrelated(3, 0.0), [(3, 0)]) fails :bad_pair(3, 0)
 }
 
-test "rounding is removed as from a reference, and isn't a move" {
+test "float error is removed as from a reference, and isn't a move" {
   rows: Rows = [
     [0.9999999999999998, 1.0000000000000002, 0.30000000000000004],
     [1.0000000000000002, 1.0, 0.3],
