@@ -6,7 +6,7 @@ import random
 import ./checks { SmallSize, expect_near, expect_valid, plain_eigenvalues, random_request }
 import ./tables { Rows, build, equicorrelated, pairs_where, symmetric }
 
-// Repairs a table, and expects all of rules 7 to 9 of NOTES.md except that it's the nearest.
+// Repairs a table, and expects rules 7, 8 and 12 of NOTES.md.
 fn checked_repair(rows: Rows, held: [(Int, Int)], floor: F64) -> Rows {
   (repaired, report) = corrgen.repair(rows, held, floor)
   expect_valid(repaired, 1e-10)
