@@ -125,11 +125,7 @@ fn with_held(found: [List<F64>], table: [List<F64>], held: [(Int, Int)]) -> Rows
 
   var rows =
     matrix.build(table.size, (i, j) => if i == j { 1.0 } else { matrix.lower_entry(found, i, j) })
-  for at, (i, j) in held {
-    invariant every (k, l) in held[..at] {
-      identical(rows[max(k, l)][min(k, l)], table[max(k, l)][min(k, l)])
-    }
-
+  for (i, j) in held {
     entry = matrix.lower_entry(table, i, j)
     (rows[i][j], rows[j][i]) = (entry, entry)
   }

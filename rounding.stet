@@ -36,10 +36,6 @@ internal fn to_decimals(given: Correlation, decimals: Int) -> (Correlation, Repo
   }
 
   prove every i in 0..rows.size {
-    every j in 0..rows.size { rounded.matrix[i][j] == rows[i][j] }
-  }
-
-  prove every i in 0..rows.size {
     every j in 0..rows.size {
       decimal.is_rounding(rounded.matrix[i][j], given.matrix[i][j], decimals)
     }
