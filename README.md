@@ -198,7 +198,7 @@ These hold for every call that returns. It isn't proved that a call never panics
 
 **Draws**
 - Each draw has the size that was asked for.
-- A draw is refused for a size outside 1 to 2^24, a concentration that isn't positive and finite, degrees below 1, or blocks that break the rules of `block_pattern`.
+- A draw that takes them is refused for a `size` outside 1 to 2^24, a `concentration` that isn't positive and finite, `degrees` below 1, or `sizes` and `levels` that break the rules of `block_pattern`.
 - Chosen eigenvalues are refused if there are none, or one is negative or isn't finite. For a correlation matrix, their mean must also be within 1e-10 of 1. That comes from `math.exact_sum`, which is taken on trust.
 - The only other refusals are `not_positive_semidefinite` for a draw in blocks, and `bad_variance` for a covariance draw. Except for `bad_variance`, a draw that fails has used no random numbers.
 
